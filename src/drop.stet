@@ -1,0 +1,52 @@
+// A drop of water, and the tree of the drops that it has absorbed.
+
+// A drop always holds some water.
+pub type Volume = Int where it >= 1
+
+pub type Drop {
+  // Drops are numbered in the order that they fall.
+  pub readonly number: Int,
+  pub readonly fell_as: Volume,
+  pub readonly volume: Volume,
+  // All the water that this drop has left behind it.
+  pub readonly trail: Int = 0,
+  // Each is as it was when it was swallowed, with a tree of its own.
+  pub readonly absorbed: List<Frozen<Drop>> = [],
+}
+  // **The tree adds up,** at every branch.
+  claim @volume == @fell_as + @absorbed.sum(other => other.volume) - @trail
+  claim @trail >= 0
+
+pub fn Drop.new(number: Int, volume: Volume) -> Drop {
+  claim result.number == number and result.volume == volume and result.absorbed.is_empty()
+
+  Drop { number, fell_as: volume, volume }
+}
+
+pub fn Drop.absorb(edit self, take other: Drop) {
+  // **Volumes add exactly,** and the other drop joins the tree, which loses nothing.
+  claim @volume == old @volume + (old other).volume
+  claim identical(@absorbed, old @absorbed + [Frozen.of(old other)])
+  claim @number == old @number and @fell_as == old @fell_as and @trail == old @trail
+
+  @volume += other.volume
+  @absorbed.push(Frozen.of(other))
+}
+
+pub fn Drop.leave_trail(edit self, amount: Int) {
+  require 0 <= amount < @volume
+
+  // **A trail is subtracted from its maker.**
+  claim @volume == old @volume - amount and @trail == old @trail + amount
+  claim @number == old @number and identical(@absorbed, old @absorbed)
+
+  @volume -= amount
+  @trail += amount
+}
+
+// Counts the raindrops that went into this drop, including itself.
+pub fn Drop.raindrop_count(self) -> Int {
+  var count = 1
+  for other in @absorbed { count += other.raindrop_count() }
+  count
+}

@@ -1,24 +1,49 @@
 // The window, and all the water on it. Other modules choose where rain falls and which way a drop
 // tries to go, but only this one moves water, so its claims hold whatever they choose.
+import random
 import ./drop { Drop, Volume }
+import ./forces { Coating, Grime, Speed }
 
 // A cell of the glass, counted from the top left. It's twice as tall as it's wide.
 pub data Spot { column: Int, row: Int }
 
-// Where the water that's no longer on the glass came from and went.
-pub data Ledger { fallen: Int = 0 }
+// The ways that a drop can slide. The car drives to the left, so the wind blows to the right.
+pub table Heading | across: Int | down: Int {
+  down_left       | -1          | 1
+  straight_down   | 0           | 1
+  down_right      | 1           | 1
+  right           | 1           | 0
+}
+
+pub fn Spot.toward(self, heading: Heading) -> Spot {
+  Spot { column: @column + heading.across, row: @row + heading.down }
+}
+
+// The water that trails have left on a spot, and the way that the last drop went from there.
+pub data Film { volume: Volume, heading: Heading }
+
+// All the water that has fallen, and what has become of the part that's gone.
+pub data Ledger { fallen: Int = 0, run_off: Int = 0, dried: Int = 0 }
 
 pub type Glass {
   pub readonly columns: Size,
   pub readonly rows: Size,
   pub readonly drops: Map<Spot, Drop> = Map(),
+  pub readonly films: Map<Spot, Film> = Map(),
+  pub readonly coatings: Map<Spot, Coating> = Map(),
   pub readonly ledger: Ledger = Ledger {},
+  grime_seed: Int,
   raindrop_count: Int = 0,
 }
   // **No water appears or vanishes.**
-  claim @ledger.fallen == water_in(@drops)
+  claim @ledger.fallen == water_in(@drops) + film_water(@films) + @ledger.run_off + @ledger.dried
+
+  // **Only `slide` moves a drop.** Any drop that's somewhere new has just fallen.
+  claim every method except [slide] { only_moved(old @raindrop_count + 1, old @drops, @drops) }
 
 spec fn water_in(drops: Map<Spot, Drop>) -> Int { drops.values().sum(drop => drop.volume) }
+
+spec fn film_water(films: Map<Spot, Film>) -> Int { films.values().sum(film => film.volume) }
 
 // Every drop, apart from the one with this number, is where it was.
 spec fn only_moved(number: Int, before: Map<Spot, Drop>, after: Map<Spot, Drop>) -> Bool {
@@ -27,20 +52,102 @@ spec fn only_moved(number: Int, before: Map<Spot, Drop>, after: Map<Spot, Drop>)
   }
 }
 
-pub fn Glass.new(columns: Size, rows: Size) -> Glass { Glass { columns, rows } }
+pub fn Glass.new(columns: Size, rows: Size, grime_seed: Int) -> Glass {
+  Glass { columns, rows, grime_seed }
+}
 
 pub fn Glass.contains(self, spot: Spot) -> Bool {
   0 <= spot.column < @columns and 0 <= spot.row < @rows
 }
 
+pub fn Glass.coating_at(self, spot: Spot) -> Coating { @coatings.get(spot) else :bare }
+
+pub fn Glass.dampness_at(self, spot: Spot) -> Size {
+  if @films.get(spot) is some(film) { film.volume } else { 0 }
+}
+
+// The dirt never changes, so drops tend to stall and swerve in the same places.
+fn Glass.grime_at(self, spot: Spot) -> Grime {
+  var rng = random.stream(@grime_seed + spot.row, spot.column)
+  rng.below(forces.max_grime + 1)
+}
+
+pub fn Glass.grip_at(self, spot: Spot) -> Int {
+  forces.grip(@coating_at(spot), @dampness_at(spot), @grime_at(spot))
+}
+
+// Whether there's a drop here that the glass can't hold.
+pub fn Glass.is_loose(self, spot: Spot, speed: Speed) -> Bool {
+  drop = @drops.get(spot) else return false
+  forces.pull_on(drop.volume, speed).overcomes(@grip_at(spot))
+}
+
 // A raindrop lands, and merges with whatever it touches.
 pub fn Glass.catch_rain(edit self, spot: Spot, volume: Volume) {
   claim water_in(@drops) == water_in(old @drops) + volume
-  claim only_moved(@raindrop_count, old @drops, @drops)
 
   @raindrop_count += 1
   @ledger.fallen += volume
   settle(edit @drops, spot, Drop.new(@raindrop_count, volume))
+}
+
+// Moves the drop at this spot by one cell, if it's loose. If that takes it off the glass, it has
+// finished, and is returned.
+pub fn Glass.slide(edit self, spot: Spot, heading: Heading, speed: Speed) -> Drop? {
+  // **A drop moves only when gravity and wind overcome the grip beneath it,** and moves no other.
+  claim if (old self).is_loose(spot, speed) {
+    only_moved((old @drops)[spot].number, old @drops, @drops)
+  } else {
+    identical(self, old self) and result is none
+  }
+
+  // **A trail is taken from the drops,** and nothing else is, apart from a finisher.
+  claim water_in(old @drops) - water_in(@drops)
+    == @dampness_at(spot) - (old self).dampness_at(spot) + (result?.volume else 0)
+  claim @ledger == Ledger { ..old @ledger, run_off: @ledger.run_off }
+  claim @ledger.run_off == old @ledger.run_off + (result?.volume else 0)
+
+  // A loose drop at the edge does finish.
+  claim (result is not none)
+    == ((old self).is_loose(spot, speed) and not @contains(spot.toward(heading)))
+
+  if not @is_loose(spot, speed) { return none }
+
+  dampness = @dampness_at(spot)
+  coating = @coating_at(spot)
+  next = spot.toward(heading)
+  stays_on_glass = @contains(next)
+  var drop = @drops.swap_remove(spot) else panic("a loose drop is on the glass")
+  trail = forces.trail_left(drop.volume, coating, dampness)
+  drop.leave_trail(trail)
+  if dampness + trail > 0 { @films[spot] = Film { volume: dampness + trail, heading } }
+
+  if stays_on_glass {
+    settle(edit @drops, next, drop)
+    return none
+  }
+
+  @ledger.run_off += drop.volume
+  drop
+}
+
+// One unit of the trail on this spot dries. Drops themselves never do.
+pub fn Glass.dry(edit self, spot: Spot) {
+  claim identical(@drops, old @drops)
+
+  film = @films.get(spot) else return
+  if film.volume > 1 {
+    @films[spot] = Film { ..film, volume: film.volume - 1 }
+  } else {
+    @films.swap_remove(spot)
+  }
+
+  @ledger.dried += 1
+}
+
+// Replaces the coating on a spot. The water there stays.
+pub fn Glass.smear(edit self, spot: Spot, coating: Coating) {
+  if coating is :bare { @coatings.swap_remove(spot) } else { @coatings[spot] = coating }
 }
 
 // Puts a drop on the glass. Of two that touch, the larger swallows the smaller and stays where it

@@ -1,7 +1,7 @@
 fn at(column: Int, row: Int) -> Spot { Spot { column, row } }
 
 fn glass_with(raindrops: [(Int, Int, Volume)]) -> Glass {
-  var glass = Glass.new(20, 10)
+  var glass = Glass.new(20, 10, 1)
   for (column, row, volume) in raindrops { glass.catch_rain(at(column, row), volume) }
   glass
 }
@@ -33,4 +33,59 @@ test "a drop that grows can reach another" {
 test "the search for a touching drop goes as far as the widest drops reach" {
   reach = 2 * radius(Int.max_value())
   expect reach < 10 * (max_column_gap + 1) and reach < 20 * (max_row_gap + 1)
+}
+
+test "a drop holds at the grip, and moves at one unit more" {
+  grip = glass_with([]).grip_at(at(5, 5))
+  var glass = glass_with([(5, 5, grip)])
+  _ = glass.slide(at(5, 5), :straight_down, 0)
+  expect glass.layout() == [(5, 5, grip)] and glass.films.is_empty()
+
+  glass.catch_rain(at(5, 5), 1)
+  _ = glass.slide(at(5, 5), :straight_down, 0)
+  expect glass.layout() == [(5, 6, grip + 1 - 3)] and glass.dampness_at(at(5, 5)) == 3
+}
+
+test "a sliding drop swallows the beads beside its path" {
+  var glass = glass_with([(5, 2, 200), (4, 4, 5), (6, 4, 7), (9, 4, 1)])
+  _ = glass.slide(at(5, 2), :straight_down, 0)
+  expect glass.layout() == [(5, 3, 200 - 3 + 5 + 7), (9, 4, 1)]
+}
+
+test "a drop that dry glass would hold runs along a wet track, and loses nothing to it" {
+  var glass = glass_with([(5, 0, 200)])
+  for row in 0..10 { _ = glass.slide(at(5, row), :straight_down, 0) }
+  expect glass.ledger == Ledger { fallen: 200, run_off: 170 }
+
+  glass.catch_rain(at(5, 0), 60)
+  glass.catch_rain(at(15, 0), 60)
+  expect not glass.is_loose(at(15, 0), 0)
+  for row in 0..9 { expect glass.slide(at(5, row), :straight_down, 0) is none }
+  expect glass.slide(at(5, 9), :straight_down, 0)?.volume == 60
+}
+
+test "wax lets a small drop go and takes no trail, and soap holds a large one" {
+  var glass = glass_with([(5, 5, 31), (15, 5, 220)])
+  glass.smear(at(5, 5), :wax)
+  glass.smear(at(15, 5), :soap)
+  for column in [5, 15] { _ = glass.slide(at(column, 5), :down_right, 0) }
+  expect glass.layout() == [(6, 6, 31), (15, 5, 220)] and glass.films.is_empty()
+
+  glass.smear(at(15, 5), :bare)
+  expect glass.is_loose(at(15, 5), 0)
+}
+
+test "the wind blows a drop off the back edge" {
+  var glass = glass_with([(19, 3, 64)])
+  expect glass.slide(at(19, 3), :right, 0) is none
+  expect glass.slide(at(19, 3), :right, 120)?.volume == 61
+}
+
+test "a trail dries a unit at a time" {
+  var glass = glass_with([(5, 5, 200)])
+  _ = glass.slide(at(5, 5), :straight_down, 0)
+  glass.dry(at(5, 5))
+  expect glass.dampness_at(at(5, 5)) == 2
+  for _ in 0..5 { glass.dry(at(5, 5)) }
+  expect glass.films.is_empty() and glass.ledger.dried == 3
 }

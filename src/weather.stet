@@ -1,0 +1,81 @@
+// What's left to chance: where the drizzle lands, when and where a loose drop runs, and which
+// trails dry.
+import random { Rng }
+import ./drop { Drop }
+import ./forces { Pull, Speed }
+import ./glass { Glass, Heading, Spot }
+
+pub const ticks_per_second = 20
+
+// These are chances for one cell in one tick.
+const rain_chance = 0.0014
+const drying_chance = 0.007
+
+const largest_raindrop = 11
+
+// Moves time on by a tick, and returns the drops that finished, in order.
+pub fn tick(edit glass: Glass, edit rng: Rng, speed: Speed) -> List<Drop> {
+  drizzle(edit glass, edit rng)
+  finishers = run_drops(edit glass, edit rng, speed)
+  for spot in glass.films.keys() {
+    if rng.chance(drying_chance) { glass.dry(spot) }
+  }
+
+  finishers
+}
+
+fn drizzle(edit glass: Glass, edit rng: Rng) {
+  for row in 0..glass.rows {
+    for column in 0..glass.columns {
+      if rng.chance(rain_chance) {
+        glass.catch_rain(Spot { column, row }, rng.between(1, largest_raindrop))
+      }
+    }
+  }
+}
+
+fn run_drops(edit glass: Glass, edit rng: Rng, speed: Speed) -> List<Drop> {
+  runners = glass.drops.filter_map((spot, drop) => {
+    if glass.is_loose(spot, speed) { (spot, drop.number) } else { none }
+  })
+
+  var finishers = List<Drop>()
+  for (spot, number) in runners {
+    // An earlier runner may have swallowed this one, and mustn't get its turn too.
+    drop = glass.drops.get(spot) else continue
+    if drop.number != number { continue }
+
+    pull = forces.pull_on(drop.volume, speed)
+    if not rng.chance(pace(pull, glass.grip_at(spot))) { continue }
+
+    heading = choose_heading(glass, spot, pull, edit rng)
+    if glass.slide(spot, heading, speed) is some(finisher) { finishers.push(finisher) }
+  }
+
+  finishers
+}
+
+// The chance that a loose drop moves in a tick. It creeps when the pull barely beats the grip.
+fn pace(pull: Pull, grip: Int) -> F64 {
+  excess = F64(pull.strength()) / F64(grip) - 1.0
+  0.08 + 0.72 * excess / (excess + 5.0)
+}
+
+// A drop follows the pull, but strongly prefers whichever glass ahead grips least. That's what
+// draws it into wet tracks, along wax and around dry soap.
+fn choose_heading(glass: Glass, spot: Spot, pull: Pull, edit rng: Rng) -> Heading {
+  weights = Heading.all.map(heading => {
+    alignment(heading, pull) / F64(glass.grip_at(spot.toward(heading))).powi(6)
+  })
+
+  Heading.all[rng.weighted(weights) else panic("some heading always follows the pull")]
+}
+
+// How well a heading follows the pull, from 0 for one at right angles to it, to 1.
+fn alignment(heading: Heading, pull: Pull) -> F64 {
+  across = F64(heading.across)
+  down = 2.0 * F64(heading.down)
+  along = across * F64(pull.wind) + down * F64(pull.gravity)
+  cosine = along / (across.hypot(down) * F64(pull.wind).hypot(F64(pull.gravity)))
+  max(cosine, 0.0).powi(24)
+}

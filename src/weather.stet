@@ -9,7 +9,7 @@ pub const ticks_per_second = 20
 
 // These are chances for one cell in one tick.
 const rain_chance = 0.0014
-const drying_chance = 0.007
+const drying_chance = 0.004
 
 const largest_raindrop = 11
 
@@ -22,6 +22,11 @@ pub fn tick(edit glass: Glass, edit rng: Rng, speed: Speed) -> List<Drop> {
   }
 
   finishers
+}
+
+// Covers the glass in beads, so that nobody has to wait for the first race.
+pub fn head_start(edit glass: Glass, edit rng: Rng) {
+  for _ in 0..18 * ticks_per_second { drizzle(edit glass, edit rng) }
 }
 
 fn drizzle(edit glass: Glass, edit rng: Rng) {

@@ -1,0 +1,65 @@
+// Draws the glass. Everything on it has its own character, so the picture works without color too.
+import extra/tui { Frame, Style }
+import ./app { App }
+import ./drop { Volume }
+import ./glass { Film, Heading, Spot }
+import ./tint { Tint, rgb }
+
+const night = rgb(10, 14, 28)
+const water = rgb(175, 210, 245)
+
+// What one cell of the screen shows.
+data Cell { glyph: Str, ink: Tint, paper: Tint }
+
+pub fn draw(edit frame: Frame, app: App) {
+  for row in 0..frame.rows {
+    for column in 0..frame.columns {
+      cell = cell_at(app, Spot { column, row })
+
+      // A blank has no ink, so that a run of blanks needs no change of style.
+      color = if cell.glyph == " " { tui.Color.usual } else { cell.ink.color() }
+      frame.put(column, row, cell.glyph, Style { color, background: cell.paper.color() })
+    }
+  }
+}
+
+// Paints one layer over another, from the night outside to the drop on the glass.
+fn cell_at(app: App, spot: Spot) -> Cell {
+  var cell = Cell { glyph: " ", ink: night, paper: night }
+  if app.glass.films.get(spot) is some(film) { cell = with_film(cell.paper, film, water) }
+  if app.glass.drops.get(spot) is some(drop) { cell = with_drop(cell.paper, drop.volume, water) }
+  cell
+}
+
+// The escapes are the two diagonal box-drawing lines.
+table track_glyph(heading: Heading) -> Str {
+  :down_left     => "\u{2571}"
+  :straight_down => "│"
+  :down_right    => "\u{2572}"
+  :right         => "─"
+}
+
+// A track fades as it dries.
+fn with_film(behind: Tint, film: Film, shine: Tint) -> Cell {
+  wetness = F64(min(film.volume, 5))
+  Cell {
+    glyph: track_glyph(film.heading),
+    ink: behind.mix(shine, 0.05 + 0.12 * wetness),
+    paper: behind.mix(shine, 0.02 * wetness),
+  }
+}
+
+// A drop's character, how brightly it shines, and how much it lights the cell around it.
+table drop_look(volume: Volume) -> (Str, F64, F64) {
+  ..12    => ("·", 0.5, 0.0)
+  12..25  => ("•", 0.4, 0.0)
+  25..50  => ("•", 0.7, 0.0)
+  50..80  => ("●", 0.7, 0.0)
+  80..160 => ("●", 1.0, 0.05)
+  else    => ("◉", 1.2, 0.15)
+}
+
+fn with_drop(behind: Tint, volume: Volume, shine: Tint) -> Cell {
+  (glyph, brightness, halo) = drop_look(volume)
+  Cell { glyph, ink: behind.mix(shine, brightness), paper: behind.mix(shine, halo) }
+}

@@ -1,13 +1,16 @@
 // The state of the ride, and what the player can do to it. This knows nothing about the screen.
 import random { Rng }
-import ./forces { Speed }
-import ./glass { Glass }
+import ./forces { Coating, Speed }
+import ./glass { Glass, Spot }
 import ./weather
 
 pub type App {
   pub readonly glass: Glass,
   pub readonly speed: Speed = 30,
   pub readonly is_paused: Bool = false,
+  pub readonly finger: Spot = Spot { column: 0, row: 0 },
+  // What the finger leaves as it moves, or none if it's lifted. `:bare` wipes the glass.
+  pub readonly smearing: Coating? = none,
   rng: Rng,
 }
 
@@ -17,7 +20,12 @@ pub fn App.new(seed: u32) -> App { App { glass: Glass.new(0, 0, seed), rng: rand
 // Makes the glass as large as its room on the screen.
 pub fn App.fit(edit self, columns: Size, rows: Size) {
   @glass.resize(columns, rows)
-  if @glass.ledger.fallen == 0 { weather.head_start(edit @glass, edit @rng) }
+  if @glass.ledger.fallen == 0 {
+    weather.head_start(edit @glass, edit @rng)
+    @finger = Spot { column: columns / 2, row: rows / 4 }
+  }
+
+  @finger = @on_glass(@finger)
 }
 
 pub fn App.tick(edit self) {
@@ -27,3 +35,36 @@ pub fn App.tick(edit self) {
 }
 
 pub fn App.toggle_pause(edit self) { @is_paused = not @is_paused }
+
+// The finger stops at the window's frame.
+fn App.on_glass(self, spot: Spot) -> Spot {
+  Spot {
+    column: spot.column.clamp(0, max(@glass.columns - 1, 0)),
+    row: spot.row.clamp(0, max(@glass.rows - 1, 0)),
+  }
+}
+
+pub fn App.move_finger(edit self, across: Int, down: Int) {
+  @finger = @on_glass(Spot { column: @finger.column + across, row: @finger.row + down })
+  @smear()
+}
+
+// Presses the finger to the glass with this coating, or lifts it if it's already smearing that.
+pub fn App.toggle_smearing(edit self, coating: Coating) {
+  @smearing = if @smearing == coating { none } else { coating }
+  @smear()
+}
+
+pub fn App.lift_finger(edit self) { @smearing = none }
+
+// A fingertip covers a round patch, five columns wide and three rows tall.
+fn App.smear(edit self) {
+  coating = @smearing else return
+  for down in -1..=1 {
+    half_width = 2 - down.abs()
+    for across in -half_width..=half_width {
+      spot = Spot { column: @finger.column + across, row: @finger.row + down }
+      if @glass.contains(spot) { @glass.smear(spot, coating) }
+    }
+  }
+}

@@ -2,6 +2,7 @@
 import extra/tui { Frame, Style }
 import ./app { App }
 import ./drop { Volume }
+import ./forces { Coating }
 import ./glass { Film, Heading, Spot }
 import ./tint { Tint, rgb }
 
@@ -23,12 +24,41 @@ pub fn draw(edit frame: Frame, app: App) {
   }
 }
 
-// Paints one layer over another, from the night outside to the drop on the glass.
+// Paints one layer over another, from the night outside to the finger.
 fn cell_at(app: App, spot: Spot) -> Cell {
   var cell = Cell { glyph: " ", ink: night, paper: night }
+  cell = with_coating(cell, app.glass.coating_at(spot))
   if app.glass.films.get(spot) is some(film) { cell = with_film(cell.paper, film, water) }
   if app.glass.drops.get(spot) is some(drop) { cell = with_drop(cell.paper, drop.volume, water) }
-  cell
+  with_finger(cell, app, spot)
+}
+
+table coating_tint(coating: Coating) -> Tint {
+  :bare => rgb(235, 235, 235)
+  :wax  => rgb(235, 185, 70)
+  :soap => rgb(110, 235, 190)
+}
+
+fn with_coating(cell: Cell, coating: Coating) -> Cell {
+  glyph = match coating {
+    :bare => return cell
+    :wax => "="
+    :soap => "~"
+  }
+
+  smear = coating_tint(coating)
+  Cell { glyph, ink: cell.paper.mix(smear, 0.36), paper: cell.paper.mix(smear, 0.2) }
+}
+
+// The finger is a pair of brackets, so that it doesn't hide what it points at.
+fn with_finger(cell: Cell, app: App, spot: Spot) -> Cell {
+  across = spot.column - app.finger.column
+  if spot.row != app.finger.row or across.abs() > 1 { return cell }
+
+  skin = coating_tint(app.smearing else :bare)
+  paper = cell.paper.mix(skin, 0.18)
+  if across == 0 { return Cell { ..cell, paper } }
+  Cell { glyph: if across < 0 { "[" } else { "]" }, ink: skin, paper }
 }
 
 // The escapes are the two diagonal box-drawing lines.

@@ -1,6 +1,8 @@
 // What the screen shows, and what each key does.
 import extra/term_ui as ui
+import extra/tui { Key }
 import ./app { App }
+import ./forces { Coating }
 import ./picture
 import ./weather
 
@@ -10,19 +12,59 @@ const tick = 1s / weather.ticks_per_second
 // `if ui.is_pressed(…)` or `if ui.every(…)`.
 pub fn show(edit app: App) {
   window(edit app)
+  finger_keys(edit app)
   if ui.is_pressed(:char('p'), help: "pause") { app.toggle_pause() }
   if ui.is_pressed(:char('q'), help: "quit") { ui.quit() }
   ui.key_help()
 }
 
-fn window(edit app: App) {
-  title = if app.is_paused { "Paused" } else { "Raindrops on the back window" }
-  ui.panel(title, width: :fill, height: :fill, () => ui.with_size((columns, rows) => {
-    if ui.every("tick", tick) {
-      app.fit(columns, rows)
-      app.tick()
+table Direction | arrow: Key | letter: Char | capital: Char | columns: Int | rows: Int {
+  left          | :left      | 'h'          | 'H'           | -1           | 0
+  down          | :down      | 'j'          | 'J'           | 0            | 1
+  up            | :up        | 'k'          | 'K'           | 0            | -1
+  right         | :right     | 'l'          | 'L'           | 1            | 0
+}
+
+// How many cells the finger moves with Shift held.
+const stride = 5
+
+fn finger_keys(edit app: App) {
+  for way in Direction.all {
+    if ui.is_pressed(way.arrow) or ui.is_pressed(:char(way.letter)) {
+      app.move_finger(way.columns, way.rows)
     }
 
-    ui.canvas((edit frame) => picture.draw(edit frame, app))
-  }))
+    if ui.is_pressed(way.arrow, mods: :shift) or ui.is_pressed(:char(way.capital)) {
+      for _ in 0..stride { app.move_finger(way.columns, way.rows) }
+    }
+  }
+
+  if ui.is_pressed(:char('w'), help: "wax") { app.toggle_smearing(:wax) }
+  if ui.is_pressed(:char('s'), help: "soap") { app.toggle_smearing(:soap) }
+  if ui.is_pressed(:char('e'), help: "wipe") { app.toggle_smearing(:bare) }
+  if ui.is_pressed(:escape) { app.lift_finger() }
+}
+
+table title(is_paused: Bool, smearing: Coating?) -> Str {
+  false | none        => "Raindrops on the back window"
+  false | some(:wax)  => "Smearing wax (w to stop)"
+  false | some(:soap) => "Smearing soap (s to stop)"
+  false | some(:bare) => "Wiping (e to stop)"
+  true  | _           => "Paused (p to go on)"
+}
+
+fn window(edit app: App) {
+  ui.panel(
+    title(app.is_paused, app.smearing),
+    width: :fill,
+    height: :fill,
+    () => ui.with_size((columns, rows) => {
+      if ui.every("tick", tick) {
+        app.fit(columns, rows)
+        app.tick()
+      }
+
+      ui.canvas((edit frame) => picture.draw(edit frame, app))
+    }),
+  )
 }

@@ -1,4 +1,5 @@
 import extra/tui { Frame }
+import ./glass { Spot }
 
 // The program on a screen with no terminal.
 type Ride { app: App, session: ui.Session }
@@ -62,11 +63,46 @@ test "a seed repeats its rain" {
 
 test "the glass follows the screen's size, and a squeeze loses no drop" {
   var ride = Ride.new()
-  ride.press("p")
+  ride.press("p" + "HK".repeat(8))  // In the corner, the squeeze doesn't move the finger.
   before = ride.screen()
   ride.resize(10, 6)
   expect ride.app.glass.columns == 8
 
   ride.resize(80, 24)
   expect ride.screen() == before
+}
+
+fn Ride.patch_size(self, coating: Coating) -> Int {
+  @app.glass.coatings.count((_, each) => each == coating)
+}
+
+test "w smears wax wherever the finger goes, until it's pressed again" {
+  var ride = Ride.new()
+  ride.press("w")
+  expect ride.patch_size(:wax) == 11 and ride.screen().contains("Smearing wax")
+  ride.press("\x1b[C")
+  expect ride.patch_size(:wax) == 14 and ride.screen().contains("=")
+  ride.press("L")
+  expect ride.patch_size(:wax) == 29
+  ride.press("wjjj")
+  expect ride.patch_size(:wax) == 29
+}
+
+test "soap covers wax, e wipes both, and Esc lifts the finger" {
+  var ride = Ride.new()
+  ride.press("ws")
+  expect ride.patch_size(:wax) == 0 and ride.patch_size(:soap) == 11
+  ride.press("\x1blllllll")
+  expect ride.patch_size(:soap) == 11 and ride.screen().contains("~")
+  ride.press("ehhhhhhh")
+  expect ride.app.glass.coatings.is_empty()
+}
+
+test "the finger and its smear stay on the glass" {
+  var ride = Ride.new()
+  ride.press("h".repeat(50) + "k".repeat(50) + "w")
+  expect ride.app.finger == Spot { column: 0, row: 0 } and ride.patch_size(:wax) == 5
+  ride.press("l".repeat(50) + "j".repeat(50))
+  ride.resize(20, 10)
+  expect ride.app.glass.contains(ride.app.finger)
 }

@@ -4,9 +4,12 @@ import ./forces { Coating, Speed }
 import ./glass { Glass, Spot }
 import ./weather
 
+const speed_step = 10
+
 pub type App {
   pub readonly glass: Glass,
-  pub readonly speed: Speed = 30,
+  pub readonly speed: Speed = 40,
+  pub readonly meters_driven: F64 = 0.0,
   pub readonly is_paused: Bool = false,
   pub readonly finger: Spot = Spot { column: 0, row: 0 },
   // What the finger leaves as it moves, or none if it's lifted. `:bare` wipes the glass.
@@ -31,10 +34,15 @@ pub fn App.fit(edit self, columns: Size, rows: Size) {
 pub fn App.tick(edit self) {
   if @is_paused { return }
 
+  @meters_driven += F64(@speed) / 3.6 / F64(weather.ticks_per_second)
   _ = weather.tick(edit @glass, edit @rng, @speed)
 }
 
 pub fn App.toggle_pause(edit self) { @is_paused = not @is_paused }
+
+pub fn App.speed_up(edit self) { @speed = min(@speed + speed_step, forces.top_speed) }
+
+pub fn App.slow_down(edit self) { @speed = max(@speed - speed_step, 0) }
 
 // The finger stops at the window's frame.
 fn App.on_glass(self, spot: Spot) -> Spot {

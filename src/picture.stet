@@ -4,18 +4,24 @@ import ./app { App }
 import ./drop { Volume }
 import ./forces { Coating }
 import ./glass { Film, Heading, Spot }
+import ./scenery { Lighting }
 import ./tint { Tint, rgb }
-
-const night = rgb(10, 14, 28)
-const water = rgb(175, 210, 245)
 
 // What one cell of the screen shows.
 data Cell { glyph: Str, ink: Tint, paper: Tint }
 
 pub fn draw(edit frame: Frame, app: App) {
-  for row in 0..frame.rows {
-    for column in 0..frame.columns {
-      cell = cell_at(app, Spot { column, row })
+  if frame.rows == 0 { return }
+
+  cell_height = 1.0 / F64(frame.rows)
+  cell_width = cell_height / 2.0
+  lights = scenery.lights(app.meters_driven, F64(frame.columns) * cell_width)
+  for column in 0..frame.columns {
+    x = F64(column) * cell_width
+    roof = scenery.roof_at(app.meters_driven, x)
+    for row in 0..frame.rows {
+      lighting = scenery.lighting_at(x, F64(row) * cell_height, roof, lights)
+      cell = cell_at(app, Spot { column, row }, lighting)
 
       // A blank has no ink, so that a run of blanks needs no change of style.
       color = if cell.glyph == " " { tui.Color.usual } else { cell.ink.color() }
@@ -25,8 +31,9 @@ pub fn draw(edit frame: Frame, app: App) {
 }
 
 // Paints one layer over another, from the night outside to the finger.
-fn cell_at(app: App, spot: Spot) -> Cell {
-  var cell = Cell { glyph: " ", ink: night, paper: night }
+fn cell_at(app: App, spot: Spot, lighting: Lighting) -> Cell {
+  water = lighting.water
+  var cell = Cell { glyph: " ", ink: lighting.outside, paper: lighting.outside }
   cell = with_coating(cell, app.glass.coating_at(spot))
   if app.glass.films.get(spot) is some(film) { cell = with_film(cell.paper, film, water) }
   if app.glass.drops.get(spot) is some(drop) { cell = with_drop(cell.paper, drop.volume, water) }

@@ -13,6 +13,8 @@ const tick = 1s / weather.ticks_per_second
 pub fn show(edit app: App) {
   window(edit app)
   finger_keys(edit app)
+  if ui.is_pressed(:char('+'), help: "faster") or ui.is_pressed(:char('=')) { app.speed_up() }
+  if ui.is_pressed(:char('-'), help: "slower") { app.slow_down() }
   if ui.is_pressed(:char('p'), help: "pause") { app.toggle_pause() }
   if ui.is_pressed(:char('q'), help: "quit") { ui.quit() }
   ui.key_help()
@@ -54,17 +56,13 @@ table title(is_paused: Bool, smearing: Coating?) -> Str {
 }
 
 fn window(edit app: App) {
-  ui.panel(
-    title(app.is_paused, app.smearing),
-    width: :fill,
-    height: :fill,
-    () => ui.with_size((columns, rows) => {
-      if ui.every("tick", tick) {
-        app.fit(columns, rows)
-        app.tick()
-      }
+  heading = "{app.speed} km/h ─ {title(app.is_paused, app.smearing)}"
+  ui.panel(heading, width: :fill, height: :fill, () => ui.with_size((columns, rows) => {
+    if ui.every("tick", tick) {
+      app.fit(columns, rows)
+      app.tick()
+    }
 
-      ui.canvas((edit frame) => picture.draw(edit frame, app))
-    }),
-  )
+    ui.canvas((edit frame) => picture.draw(edit frame, app))
+  }))
 }

@@ -106,3 +106,25 @@ test "the finger and its smear stay on the glass" {
   ride.resize(20, 10)
   expect ride.app.glass.contains(ride.app.finger)
 }
+
+test "+ and - change the speed, from parked to the top speed" {
+  var ride = Ride.new()
+  ride.press("+=")
+  expect ride.screen().contains(" 60 km/h")
+  ride.press("+".repeat(20))
+  expect ride.screen().contains(" 120 km/h")
+  ride.press("-".repeat(20))
+  expect ride.screen().contains(" 0 km/h")
+}
+
+test "the scenery passes at the car's speed" {
+  var ride = Ride.new()
+  ride.press("----")
+  start = ride.app.meters_driven
+  ride.wait(1s)
+  expect ride.app.meters_driven == start
+
+  ride.press("+".repeat(9))
+  ride.wait(1s)
+  expect (ride.app.meters_driven - start - 25.0).abs() < 0.001
+}

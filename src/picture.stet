@@ -73,7 +73,7 @@ table track_glyph(heading: Heading) -> Str {
   :down_left     => "\u{2571}"
   :straight_down => "│"
   :down_right    => "\u{2572}"
-  :right         => "─"
+  :right         => "‾"
 }
 
 // A track fades as it dries.

@@ -17,10 +17,7 @@ const largest_raindrop = 11
 pub fn tick(edit glass: Glass, edit rng: Rng, speed: Speed) -> List<Drop> {
   drizzle(edit glass, edit rng)
   finishers = run_drops(edit glass, edit rng, speed)
-  for spot in glass.films.keys() {
-    if rng.chance(drying_chance) { glass.dry(spot) }
-  }
-
+  dry_trails(edit glass, edit rng, speed)
   finishers
 }
 
@@ -36,6 +33,14 @@ fn drizzle(edit glass: Glass, edit rng: Rng) {
         glass.catch_rain(Spot { column, row }, rng.between(1, largest_raindrop))
       }
     }
+  }
+}
+
+// Trails dry faster in the wind.
+fn dry_trails(edit glass: Glass, edit rng: Rng, speed: Speed) {
+  chance = drying_chance * (1.0 + (F64(speed) / 80.0).powi(2))
+  for spot in glass.films.keys() {
+    if rng.chance(chance) { glass.dry(spot) }
   }
 }
 
@@ -76,11 +81,16 @@ fn choose_heading(glass: Glass, spot: Spot, pull: Pull, edit rng: Rng) -> Headin
   Heading.all[rng.weighted(weights) else panic("some heading always follows the pull")]
 }
 
-// How well a heading follows the pull, from 0 for one at right angles to it, to 1.
+// How often a drop strays from the pull, on glass that's the same all around.
+const wobble = 0.07
+
+// On such glass, these weights mix the four headings into the slope of the pull.
 fn alignment(heading: Heading, pull: Pull) -> F64 {
-  across = F64(heading.across)
-  down = 2.0 * F64(heading.down)
-  along = across * F64(pull.wind) + down * F64(pull.gravity)
-  cosine = along / (across.hypot(down) * F64(pull.wind).hypot(F64(pull.gravity)))
-  max(cosine, 0.0).powi(24)
+  columns_per_row = 2.0 * F64(pull.wind) / F64(pull.gravity)
+  match heading {
+    :down_left => wobble * max(1.0 - 2.0 * columns_per_row, 0.0)
+    :straight_down => wobble + max(1.0 - columns_per_row, 0.0)
+    :down_right => wobble + min(columns_per_row, 1.0)
+    :right => max(columns_per_row - 1.0, 0.0)
+  }
 }

@@ -27,6 +27,7 @@ fn drift(speed: Speed) -> Int {
 test "drops fall straight in a parked car, and bend further the faster it goes" {
   expect drift(0).abs() < 20 * 2
   expect 20 * 4 < drift(60) < drift(90) < drift(120)
+  expect drift(120) > 20 * 25
 }
 
 test "a drop follows a slanting wet track that it would otherwise leave" {

@@ -3,6 +3,9 @@
 // A drop always holds some water.
 pub type Volume = Int where it >= 1
 
+// The player's drop, and the one that it races.
+pub type Mark = favorite | rival
+
 pub type Drop {
   // Drops are numbered in the order that they fall.
   pub readonly number: Int,
@@ -12,6 +15,8 @@ pub type Drop {
   pub readonly trail: Int = 0,
   // Each is as it was when it was swallowed, with a tree of its own.
   pub readonly absorbed: List<Frozen<Drop>> = [],
+  is_favorite: Bool = false,
+  is_rival: Bool = false,
 }
   // **The tree adds up,** at every branch.
   claim @volume == @fell_as + @absorbed.sum(other => other.volume) - @trail
@@ -19,8 +24,23 @@ pub type Drop {
 
 pub fn Drop.new(number: Int, volume: Volume) -> Drop {
   claim result.number == number and result.volume == volume and result.absorbed.is_empty()
+  claim every mark: Mark { not result.has(mark) }
 
   Drop { number, fell_as: volume, volume }
+}
+
+pub fn Drop.has(self, mark: Mark) -> Bool {
+  match mark {
+    :favorite => @is_favorite
+    :rival => @is_rival
+  }
+}
+
+pub fn Drop.set_mark(edit self, mark: Mark, is_on: Bool) {
+  match mark {
+    :favorite => @is_favorite = is_on
+    :rival => @is_rival = is_on
+  }
 }
 
 pub fn Drop.absorb(edit self, take other: Drop) {
@@ -29,6 +49,13 @@ pub fn Drop.absorb(edit self, take other: Drop) {
   claim identical(@absorbed, old @absorbed + [Frozen.of(old other)])
   claim @number == old @number and @fell_as == old @fell_as and @trail == old @trail
 
+  // **A mark survives a merger,** whichever drop had it, and none comes from nowhere.
+  claim every mark: Mark {
+    @has(mark) == ((old self).has(mark) or (old other).has(mark))
+  }
+
+  @is_favorite = @is_favorite or other.is_favorite
+  @is_rival = @is_rival or other.is_rival
   @volume += other.volume
   @absorbed.push(Frozen.of(other))
 }
@@ -39,6 +66,7 @@ pub fn Drop.leave_trail(edit self, amount: Int) {
   // **A trail is subtracted from its maker.**
   claim @volume == old @volume - amount and @trail == old @trail + amount
   claim @number == old @number and identical(@absorbed, old @absorbed)
+  claim every mark: Mark { @has(mark) == (old self).has(mark) }
 
   @volume -= amount
   @trail += amount

@@ -1,7 +1,7 @@
 // The window, and all the water on it. Other modules choose where rain falls and which way a drop
 // tries to go, but only this one moves water, so its claims hold whatever they choose.
 import random
-import ./drop { Drop, Volume }
+import ./drop { Drop, Mark, Volume }
 import ./forces { Coating, Grime, Speed }
 
 // A cell of the glass, counted from the top left. It's twice as tall as it's wide.
@@ -41,9 +41,32 @@ pub type Glass {
   // **Only `slide` moves a drop.** Any drop that's somewhere new has just fallen.
   claim every method except [slide] { only_moved(old @raindrop_count + 1, old @drops, @drops) }
 
+  // **No two drops have the same mark,** and only a new pick or a finish takes one off the glass.
+  claim marked(@drops, :favorite) <= 1 and marked(@drops, :rival) <= 1
+  claim every method except [slide, pick] { keeps_marks(old @drops, none, @drops, none) }
+
 spec fn water_in(drops: Map<Spot, Drop>) -> Int { drops.values().sum(drop => drop.volume) }
 
 spec fn film_water(films: Map<Spot, Film>) -> Int { films.values().sum(film => film.volume) }
+
+spec fn marked(drops: Map<Spot, Drop>, mark: Mark) -> Int {
+  drops.values().count(drop => drop.has(mark))
+}
+
+// Counts the drops with a mark, including one that's off the glass.
+spec fn marked_with(drops: Map<Spot, Drop>, extra: Drop?, mark: Mark) -> Int {
+  marked(drops, mark) + if extra is some(drop) and drop.has(mark) { 1 } else { 0 }
+}
+
+spec fn keeps_marks(
+  before: Map<Spot, Drop>,
+  arrival: Drop?,
+  after: Map<Spot, Drop>,
+  finisher: Drop?,
+) -> Bool {
+  marked_with(before, arrival, :favorite) == marked_with(after, finisher, :favorite)
+    and marked_with(before, arrival, :rival) == marked_with(after, finisher, :rival)
+}
 
 // Every drop, apart from the one with this number, is where it was.
 spec fn only_moved(number: Int, before: Map<Spot, Drop>, after: Map<Spot, Drop>) -> Bool {
@@ -110,6 +133,9 @@ pub fn Glass.slide(edit self, spot: Spot, heading: Heading, speed: Speed) -> Dro
   claim @ledger == Ledger { ..old @ledger, run_off: @ledger.run_off }
   claim @ledger.run_off == old @ledger.run_off + (result?.volume else 0)
 
+  // **A marked drop stays marked,** on the glass or as the finisher.
+  claim keeps_marks(old @drops, none, @drops, result)
+
   // A loose drop at the edge does finish.
   claim (result is not none)
     == ((old self).is_loose(spot, speed) and not @contains(spot.toward(heading)))
@@ -153,14 +179,43 @@ pub fn Glass.smear(edit self, spot: Spot, coating: Coating) {
   if coating is :bare { @coatings.swap_remove(spot) } else { @coatings[spot] = coating }
 }
 
+// Moves a mark to the drop at this spot. If there's none, no drop has the mark.
+pub fn Glass.pick(edit self, mark: Mark, spot: Spot?) {
+  claim every place, drop in @drops { drop.has(mark) == (spot == place) }
+
+  if @find(mark) is some(former) { @drops[former].set_mark(mark, false) }
+  prove marked(@drops, mark) == 0
+  if spot is some(place) and edit @drops.get(place) is some(drop) { drop.set_mark(mark, true) }
+}
+
+// Returns where the drop with this mark is.
+pub fn Glass.find(self, mark: Mark) -> Spot? {
+  claim if result is some(spot) {
+    @drops.has(spot) and @drops[spot].has(mark)
+  } else {
+    marked(@drops, mark) == 0
+  }
+
+  for spot, drop in @drops {
+    if drop.has(mark) { return spot }
+  }
+
+  none
+}
+
 // Puts a drop on the glass. Of two that touch, the larger swallows the smaller and stays where it
 // is, and on a tie the one that was lying there wins. Having grown, it may then touch another.
 fn settle(edit drops: Map<Spot, Drop>, spot: Spot, take arrival: Drop) {
+  proved require marked_with(drops, arrival, :favorite) <= 1
+  proved require marked_with(drops, arrival, :rival) <= 1
+
+  claim keeps_marks(old drops, old arrival, drops, none)
   claim water_in(drops) == water_in(old drops) + (old arrival).volume
   claim only_moved((old arrival).number, old drops, drops)
 
   var place = spot, merged = arrival
   while touched_by(merged.volume, place, drops) is some(other_place) {
+    invariant keeps_marks(old drops, old arrival, drops, merged)
     invariant water_in(drops) + merged.volume == water_in(old drops) + (old arrival).volume
     invariant only_moved((old arrival).number, old drops, drops)
     invariant merged.number == (old arrival).number

@@ -89,3 +89,26 @@ test "a trail dries a unit at a time" {
   for _ in 0..5 { glass.dry(at(5, 5)) }
   expect glass.films.is_empty() and glass.ledger.dried == 3
 }
+
+test "a favorite stays marked when it swallows, when it's swallowed and when it finishes" {
+  var glass = glass_with([(5, 9, 4), (5, 7, 200)])
+  glass.pick(:favorite, at(5, 9))
+  glass.catch_rain(at(6, 9), 1)
+  expect glass.find(:favorite) == at(5, 9) and glass.drops[at(5, 9)].number == 1
+
+  _ = glass.slide(at(5, 7), :straight_down, 0)
+  expect glass.find(:favorite) == at(5, 8) and glass.drops[at(5, 8)].number == 2
+
+  _ = glass.slide(at(5, 8), :straight_down, 0)
+  expect glass.slide(at(5, 9), :straight_down, 0)?.has(:favorite) == true
+  expect glass.find(:favorite) is none
+}
+
+test "a new pick takes the mark from the old one, and leaves the other mark alone" {
+  var glass = glass_with([(2, 2, 4), (8, 2, 4)])
+  glass.pick(:favorite, at(2, 2))
+  glass.pick(:rival, at(2, 2))
+  glass.pick(:favorite, at(8, 2))
+  expect glass.find(:favorite) == at(8, 2) and glass.find(:rival) == at(2, 2)
+  expect not glass.drops[at(2, 2)].has(:favorite)
+}

@@ -80,6 +80,21 @@ test "every raindrop is in just one tree, and the trees account for all the wate
   for index, number in audits.flat_map(each => each.2).sorted() { expect number == index + 1 }
 }
 
+test "the mark is always on the one drop whose tree holds the bead that was picked" (
+  seed: u32,
+  speed: Speed,
+) {
+  var glass = Glass.new(14, 7, seed), rng = random.new(seed)
+  head_start(edit glass, edit rng)
+  spot = rng.choice(glass.drops.keys()) else panic("the head start left no beads")
+  picked = glass.drops[spot].number
+  glass.pick(:favorite, spot)
+  for _ in 0..300 {
+    drops = tick(edit glass, edit rng, speed) + glass.drops.values()
+    for drop in drops { expect drop.has(:favorite) == audit(drop).2.has(picked) }
+  }
+}
+
 test "in a long shower the races keep coming, and the glass doesn't fill up" {
   speed = each(0, 60, 120)
   var glass = Glass.new(50, 20, 1), rng = random.new(1), finishers = 0

@@ -1,0 +1,83 @@
+// The bet: your favorite against the drop that your sister backs. The first off the glass wins.
+import ./drop { Drop }
+import ./glass { Glass, Spot }
+
+pub type Outcome = won | lost | tied
+
+pub data Score { won: Int = 0, lost: Int = 0, tied: Int = 0 }
+
+pub fn Score.add(edit self, outcome: Outcome) {
+  match outcome {
+    :won => @won += 1
+    :lost => @lost += 1
+    :tied => @tied += 1
+  }
+}
+
+pub type Race {
+  // The number of the bead that you picked, which another may since have swallowed.
+  pub readonly picked: Int,
+  // Where your favorite has been.
+  pub readonly path: Set<Spot> = Set(),
+  pub readonly outcome: Outcome? = none,
+}
+
+// Marks the drop nearest to the finger, and a rival for it. Returns none if the glass is empty.
+pub fn start(edit glass: Glass, finger: Spot) -> Race? {
+  favorite = try in_sight(glass).min_by(spot => distance_squared(spot, finger))
+  rival = rival_for(favorite, glass)
+  glass.pick(:favorite, favorite)
+  glass.pick(:rival, rival)
+  Race { picked: glass.drops[favorite].number }
+}
+
+// Follows a tick. The first result goes on the score, and stands.
+pub fn Race.follow(edit self, glass: Glass, finishers: [Drop], edit score: Score) {
+  claim if old @outcome is not none { @outcome == old @outcome and score == old score }
+
+  if glass.find(:favorite) is some(spot) { @path.add(spot) }
+  if @outcome is not none { return }
+
+  @outcome =
+    outcome_of(finishers.any(drop => drop.has(:favorite)), finishers.any(drop => drop.has(:rival)))
+  if @outcome is some(outcome) { score.add(outcome) }
+}
+
+// Two drops that have merged finish together, which is a tie.
+table outcome_of(favorite_finished: Bool, rival_finished: Bool) -> Outcome? {
+  true  | true  => :tied
+  true  | false => :won
+  false | true  => :lost
+  false | false => none
+}
+
+fn in_sight(glass: Glass) -> List<Spot> { glass.drops.keys().filter(spot => glass.contains(spot)) }
+
+fn distance_squared(from: Spot, to: Spot) -> Int {
+  (from.column - to.column).pow(2) + (2 * (from.row - to.row)).pow(2)
+}
+
+// Your sister's drop is about this many columns away: near enough to watch, but in its own lane.
+const lane_gap = 12
+
+// She plays fair, and looks for a drop that's as high and as heavy as yours.
+fn rival_for(favorite: Spot, glass: Glass) -> Spot? {
+  volume = glass.drops[favorite].volume
+  in_sight(glass).filter(spot => spot != favorite).min_by(spot => {
+    8 * (spot.row - favorite.row).abs()
+      + (glass.drops[spot].volume - volume).abs()
+      + ((spot.column - favorite.column).abs() - lane_gap).abs()
+  })
+}
+
+const contender_count = 6
+
+// The contenders are the heaviest drops in the top third of the glass. Returns the next one to the
+// right of the finger, or else the first.
+pub fn next_contender(glass: Glass, finger: Spot) -> Spot? {
+  high = in_sight(glass).filter(spot => 3 * spot.row < glass.rows)
+  by_weight = high.sorted_by(spot => -glass.drops[spot].volume)
+  contenders = by_weight.first_items(contender_count).sorted_by(spot => (spot.column, spot.row))
+  next = contenders.find_where(spot => (spot.column, spot.row) > (finger.column, finger.row))
+  contenders.get(next else 0)
+}

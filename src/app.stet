@@ -2,6 +2,7 @@
 import random { Rng }
 import ./forces { Coating, Speed }
 import ./glass { Glass, Spot }
+import ./race { Race, Score }
 import ./weather
 
 const speed_step = 10
@@ -14,6 +15,8 @@ pub type App {
   pub readonly finger: Spot = Spot { column: 0, row: 0 },
   // What the finger leaves as it moves, or none if it's lifted. `:bare` wipes the glass.
   pub readonly smearing: Coating? = none,
+  pub readonly race: Race? = none,
+  pub readonly score: Score = Score {},
   rng: Rng,
 }
 
@@ -35,7 +38,8 @@ pub fn App.tick(edit self) {
   if @is_paused { return }
 
   @meters_driven += F64(@speed) / 3.6 / F64(weather.ticks_per_second)
-  _ = weather.tick(edit @glass, edit @rng, @speed)
+  finishers = weather.tick(edit @glass, edit @rng, @speed)
+  if edit @race is some(current) { current.follow(@glass, finishers, edit @score) }
 }
 
 pub fn App.toggle_pause(edit self) { @is_paused = not @is_paused }
@@ -43,6 +47,16 @@ pub fn App.toggle_pause(edit self) { @is_paused = not @is_paused }
 pub fn App.speed_up(edit self) { @speed = min(@speed + speed_step, forces.top_speed) }
 
 pub fn App.slow_down(edit self) { @speed = max(@speed - speed_step, 0) }
+
+// A new bet calls off one that's undecided.
+pub fn App.bet(edit self) {
+  if race.start(edit @glass, @finger) is some(started) { @race = started }
+}
+
+pub fn App.point_at_contender(edit self) {
+  @lift_finger()
+  if race.next_contender(@glass, @finger) is some(spot) { @finger = spot }
+}
 
 // The finger stops at the window's frame.
 fn App.on_glass(self, spot: Spot) -> Spot {

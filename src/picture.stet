@@ -1,7 +1,7 @@
 // Draws the glass. Everything on it has its own character, so the picture works without color too.
 import extra/tui { Frame, Style }
 import ./app { App }
-import ./drop { Volume }
+import ./drop { Drop, Mark, Volume }
 import ./forces { Coating }
 import ./glass { Film, Heading, Spot }
 import ./scenery { Lighting }
@@ -30,14 +30,30 @@ pub fn draw(edit frame: Frame, app: App) {
   }
 }
 
-// Paints one layer over another, from the night outside to the finger.
+// Paints one layer over another, from the night outside to the marked drops.
 fn cell_at(app: App, spot: Spot, lighting: Lighting) -> Cell {
   water = lighting.water
   var cell = Cell { glyph: " ", ink: lighting.outside, paper: lighting.outside }
   cell = with_coating(cell, app.glass.coating_at(spot))
-  if app.glass.films.get(spot) is some(film) { cell = with_film(cell.paper, film, water) }
-  if app.glass.drops.get(spot) is some(drop) { cell = with_drop(cell.paper, drop.volume, water) }
-  with_finger(cell, app, spot)
+  if app.glass.films.get(spot) is some(film) {
+    is_favorites = app.race is some(race) and race.path.has(spot)
+    cell = with_film(cell.paper, film, if is_favorites { mark_look(:favorite).1 } else { water })
+  }
+
+  drop = app.glass.drops.get(spot) else return with_finger(cell, app, spot)
+  with_mark(with_finger(with_drop(cell.paper, drop.volume, water), app, spot), drop)
+}
+
+pub table mark_look(mark: Mark) -> (Str, Tint) {
+  :favorite => ("★", rgb(255, 220, 60))
+  :rival    => ("◆", rgb(255, 110, 160))
+}
+
+// A drop with both marks shows as the favorite.
+fn with_mark(cell: Cell, drop: Drop) -> Cell {
+  mark = Mark.all.first_where(each => drop.has(each)) else return cell
+  (glyph, ink) = mark_look(mark)
+  Cell { glyph, ink, paper: cell.paper.mix(ink, 0.3) }
 }
 
 table coating_tint(coating: Coating) -> Tint {

@@ -4,14 +4,26 @@ import extra/tui { Key }
 import ./app { App }
 import ./forces { Coating }
 import ./picture
+import ./sidebar
 import ./weather
 
 const tick = 1s / weather.ticks_per_second
 
+// A narrower window than this takes the sidebar's room.
+const min_window_width = 42
+
 // This runs again after every key or timer, so change the state only inside a handler, such as
 // `if ui.is_pressed(…)` or `if ui.every(…)`.
 pub fn show(edit app: App) {
-  window(edit app)
+  ui.with_size((columns, _) => ui.row(height: :fill, () => {
+    window(edit app)
+    if columns >= min_window_width + sidebar.width { sidebar.show(app) }
+  }))
+
+  ui.label(sidebar.headline(app))
+
+  if ui.is_pressed(:tab) { app.point_at_contender() }
+  if ui.is_pressed(:enter, help: "bet") or ui.is_pressed(:char('f')) { app.bet() }
   finger_keys(edit app)
   if ui.is_pressed(:char('+'), help: "faster") or ui.is_pressed(:char('=')) { app.speed_up() }
   if ui.is_pressed(:char('-'), help: "slower") { app.slow_down() }

@@ -128,3 +128,33 @@ test "the scenery passes at the car's speed" {
   ride.wait(1s)
   expect (ride.app.meters_driven - start - 25.0).abs() < 0.001
 }
+
+test "Tab and Enter bet on a drop, whose star is in sight until it finishes" {
+  var ride = Ride.new(seed: each(1, 2, 3))
+  ride.press("\t\r")
+  expect ride.app.glass.find(:favorite) == ride.app.finger
+  expect ride.screen().count("◆") == 2
+
+  // One star is in the sidebar, and the other on the glass.
+  while ride.app.glass.find(:favorite) is not none {
+    expect ride.screen().count("★") == 2
+    ride.wait(250ms)
+  }
+
+  score = ride.app.score
+  expect score.won + score.lost + score.tied == 1
+  expect ride.screen().contains("You {score.won}, sister {score.lost}, tied {score.tied}")
+  expect ride.screen().contains("off the glass")
+}
+
+test "Tab lifts the finger, so that it doesn't smear the drop that it finds" {
+  var ride = Ride.new()
+  ride.press("s\tl")
+  expect ride.patch_size(:soap) == 11
+}
+
+test "a narrow screen has no sidebar, and still says how the race stands" {
+  var ride = Ride.new(60, 20)
+  ride.press("f")
+  expect ride.app.glass.columns == 58 and ride.screen().contains("First off the glass wins")
+}

@@ -8,7 +8,7 @@ import ./glass { Glass, Heading, Spot }
 pub const ticks_per_second = 20
 
 // These are chances for one cell in one tick.
-const rain_chance = 0.0014
+const rain_chance = 0.002
 const drying_chance = 0.004
 
 const largest_raindrop = 11
@@ -23,7 +23,7 @@ pub fn tick(edit glass: Glass, edit rng: Rng, speed: Speed) -> List<Drop> {
 
 // Covers the glass in beads, so that nobody has to wait for the first race.
 pub fn head_start(edit glass: Glass, edit rng: Rng) {
-  for _ in 0..18 * ticks_per_second { drizzle(edit glass, edit rng) }
+  for _ in 0..26 * ticks_per_second { drizzle(edit glass, edit rng) }
 }
 
 fn drizzle(edit glass: Glass, edit rng: Rng) {

@@ -1,0 +1,85 @@
+// The words around the window: how the race stands, and where the water has gone.
+import extra/term_ui as ui
+import extra/tui { Style }
+import ./app { App }
+import ./drop { Mark }
+import ./forces
+import ./picture
+
+pub const width = 28
+
+pub fn show(app: App) {
+  ui.column(width: :fixed(width), () => {
+    ui.panel("You {app.score.won}, sister {app.score.lost}, tied {app.score.tied}", () => {
+      for mark in Mark.all { runner(app, mark) }
+    })
+
+    ui.panel("Water", () => ledger(app))
+  })
+}
+
+// One line on the race, which is shown even when there's no room for the sidebar.
+pub fn headline(app: App) -> Str {
+  race = app.race else return "Tab finds a likely drop, and Enter bets on it."
+  match race.outcome {
+    some(:won) => "Your drop won! Tab finds another."
+    some(:lost) => "Your sister's drop got there first. Tab finds another."
+    some(:tied) => "A dead heat! Tab finds another."
+    none if app.glass.find(:favorite) == app.glass.find(:rival) => "The two drops have merged!"
+    none => "First off the glass wins. Wax speeds a drop up, and soap holds it back."
+  }
+}
+
+table owner(mark: Mark) -> Str {
+  :favorite => "Yours"
+  :rival    => "Hers"
+}
+
+// Two rows: a marked drop's number and volume, and how near it is to sliding.
+fn runner(app: App, mark: Mark) {
+  (glyph, tint) = picture.mark_look(mark)
+  style = Style { color: tint.color() }
+  spot = app.glass.find(mark) else {
+    ui.label("{glyph} {owner(mark)}", style: style)
+    return ui.label(if app.race is none { "  not picked" } else { "  off the glass" })
+  }
+
+  drop = app.glass.drops[spot]
+  ui.label(spread("{glyph} {owner(mark)} #{drop.number}", "{drop.volume} µl"), style: style)
+  if not app.glass.contains(spot) { return ui.label("  out of sight") }
+
+  pull = forces.pull_on(drop.volume, app.speed).strength()
+  grip = app.glass.grip_at(spot)
+  state = if app.glass.is_loose(spot, app.speed) { "sliding" } else { meter(pull, grip) }
+  ui.label(spread("  {state}", "pull {pull}/{grip}"))
+}
+
+const meter_width = 10
+
+fn meter(pull: Int, grip: Int) -> Text {
+  filled = meter_width * pull / grip
+  "█".repeat(filled) + "░".repeat(meter_width - filled)
+}
+
+fn ledger(app: App) {
+  glass = app.glass
+  var in_drops = 0, in_trails = 0
+  for _, drop in glass.drops { in_drops += drop.volume }
+  for _, film in glass.films { in_trails += film.volume }
+
+  ui.label(spread("fallen", "{glass.ledger.fallen.with_commas()} µl"))
+  for (name, volume) in [
+    ("= drops", in_drops),
+    ("+ trails", in_trails),
+    ("+ run off", glass.ledger.run_off),
+    ("+ dried", glass.ledger.dried),
+  ] {
+    ui.label(spread(name, "{volume.with_commas()}   "), style: Style { dim: true })
+  }
+}
+
+// Puts two texts at the two ends of a panel's row.
+fn spread(left: Str, right: Str) -> Text {
+  gap = max(width - 2 - left.char_count() - right.char_count(), 1)
+  "{left}{" ".repeat(gap)}{right}"
+}

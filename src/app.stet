@@ -1,5 +1,6 @@
 // The state of the ride, and what the player can do to it. This knows nothing about the screen.
 import random { Rng }
+import ./finishers { Finishers }
 import ./forces { Coating, Speed }
 import ./glass { Glass, Spot }
 import ./race { Race, Score }
@@ -17,6 +18,9 @@ pub type App {
   pub readonly smearing: Coating? = none,
   pub readonly race: Race? = none,
   pub readonly score: Score = Score {},
+  pub readonly finishers: Finishers = Finishers.new(),
+  // The position in `finishers.kept` of the tree that fills the screen, if one does.
+  pub readonly open_tree: Size? = none,
   rng: Rng,
 }
 
@@ -40,6 +44,7 @@ pub fn App.tick(edit self) {
   @meters_driven += F64(@speed) / 3.6 / F64(weather.ticks_per_second)
   finishers = weather.tick(edit @glass, edit @rng, @speed)
   if edit @race is some(current) { current.follow(@glass, finishers, edit @score) }
+  for drop in take finishers { @finishers.add(drop, @race?.picked) }
 }
 
 pub fn App.toggle_pause(edit self) { @is_paused = not @is_paused }
@@ -56,6 +61,21 @@ pub fn App.bet(edit self) {
 pub fn App.point_at_contender(edit self) {
   @lift_finger()
   if race.next_contender(@glass, @finger) is some(spot) { @finger = spot }
+}
+
+// Your favorite's tree is on show from its finish until your next bet, and otherwise the latest.
+pub fn App.featured_tree(self) -> Size? {
+  if @race is not none and @glass.find(:favorite) is none { return @finishers.last_favorite() }
+  Size.of(@finishers.kept.size - 1)
+}
+
+pub fn App.open_trees(edit self) { @open_tree = @featured_tree() }
+
+pub fn App.close_trees(edit self) { @open_tree = none }
+
+// Goes to an earlier or a later finisher, if there is one.
+pub fn App.turn_tree(edit self, by: Int) {
+  if @open_tree is some(at) and 0 <= at + by < @finishers.kept.size { @open_tree = at + by }
 }
 
 // The finger stops at the window's frame.

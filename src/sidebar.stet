@@ -5,6 +5,7 @@ import ./app { App }
 import ./drop { Mark }
 import ./forces
 import ./picture
+import ./trees
 
 pub const width = 28
 
@@ -14,6 +15,7 @@ pub fn show(app: App) {
       for mark in Mark.all { runner(app, mark) }
     })
 
+    featured_tree(app)
     ui.panel("Water", () => ledger(app))
   })
 }
@@ -22,9 +24,9 @@ pub fn show(app: App) {
 pub fn headline(app: App) -> Str {
   race = app.race else return "Tab finds a likely drop, and Enter bets on it."
   match race.outcome {
-    some(:won) => "Your drop won! Tab finds another."
+    some(:won) => "Your drop won! t shows its tree, and Tab finds another."
     some(:lost) => "Your sister's drop got there first. Tab finds another."
-    some(:tied) => "A dead heat! Tab finds another."
+    some(:tied) => "A dead heat! t shows the tree, and Tab finds another."
     none if app.glass.find(:favorite) == app.glass.find(:rival) => "The two drops have merged!"
     none => "First off the glass wins. Wax speeds a drop up, and soap holds it back."
   }
@@ -59,6 +61,16 @@ const meter_width = 10
 fn meter(pull: Int, grip: Int) -> Text {
   filled = meter_width * pull / grip
   "█".repeat(filled) + "░".repeat(meter_width - filled)
+}
+
+fn featured_tree(app: App) {
+  at = app.featured_tree()
+    else return ui.panel("Finishers", height: :fill, () => ui.label("None yet"))
+
+  finisher = app.finishers.kept[at]
+  ui.panel(trees.title(finisher), height: :fill, () => {
+    ui.with_size((_, rows) => trees.summary(finisher, rows))
+  })
 }
 
 fn ledger(app: App) {

@@ -5,6 +5,7 @@ import ./app { App }
 import ./forces { Coating }
 import ./picture
 import ./sidebar
+import ./trees
 import ./weather
 
 const tick = 1s / weather.ticks_per_second
@@ -15,6 +16,20 @@ const min_window_width = 42
 // This runs again after every key or timer, so change the state only inside a handler, such as
 // `if ui.is_pressed(…)` or `if ui.every(…)`.
 pub fn show(edit app: App) {
+  if app.open_tree is some(at) { tree_screen(edit app, at) } else { ride_screen(edit app) }
+  if ui.is_pressed(:char('q'), help: "quit") { ui.quit() }
+  ui.key_help()
+}
+
+// The rain waits while this is open, so the list of finishers holds still.
+fn tree_screen(edit app: App, at: Size) {
+  trees.in_full(app.finishers.kept[at])
+  if ui.is_pressed(:left, help: "earlier") or ui.is_pressed(:char('h')) { app.turn_tree(-1) }
+  if ui.is_pressed(:right, help: "later") or ui.is_pressed(:char('l')) { app.turn_tree(1) }
+  if ui.is_pressed(:char('t'), help: "back") or ui.is_pressed(:escape) { app.close_trees() }
+}
+
+fn ride_screen(edit app: App) {
   ui.with_size((columns, _) => ui.row(height: :fill, () => {
     window(edit app)
     if columns >= min_window_width + sidebar.width { sidebar.show(app) }
@@ -27,9 +42,8 @@ pub fn show(edit app: App) {
   finger_keys(edit app)
   if ui.is_pressed(:char('+'), help: "faster") or ui.is_pressed(:char('=')) { app.speed_up() }
   if ui.is_pressed(:char('-'), help: "slower") { app.slow_down() }
+  if ui.is_pressed(:char('t'), help: "trees") { app.open_trees() }
   if ui.is_pressed(:char('p'), help: "pause") { app.toggle_pause() }
-  if ui.is_pressed(:char('q'), help: "quit") { ui.quit() }
-  ui.key_help()
 }
 
 table Direction | arrow: Key | letter: Char | capital: Char | columns: Int | rows: Int {

@@ -158,3 +158,42 @@ test "a narrow screen has no sidebar, and still says how the race stands" {
   ride.press("f")
   expect ride.app.glass.columns == 58 and ride.screen().contains("First off the glass wins")
 }
+
+test "t shows the favorite's whole tree, with a star on the bead that was picked" {
+  var ride = Ride.new()
+  ride.press("\t\r")
+  picked = ride.app.race?.picked else panic("no bet")
+  while ride.app.glass.find(:favorite) is not none { ride.wait(tick) }
+  ride.wait(3s)
+  finisher = ride.app.finishers.kept[ride.app.finishers.last_favorite() else panic("not kept")]
+  expect ride.screen().contains("Finisher {finisher.place} ★")
+
+  ride.press("t")
+  ride.resize(120, 400)
+  screen = ride.screen()
+  expect screen.count("#") == finisher.drop.raindrop_count() and screen.contains("★ #{picked} ")
+  expect screen.contains("#{finisher.drop.number} {finisher.drop.volume} µl = ")
+}
+
+test "the arrows go through the finishers and scroll a tree, while the rain waits" {
+  var ride = Ride.new()
+  ride.press("t")
+  expect ride.app.open_tree is none and ride.screen().contains("None yet")
+
+  ride.wait(10s)
+  last = ride.app.finishers.kept.size
+  fallen = ride.app.glass.ledger.fallen
+  ride.press("t\x1b[C")
+  ride.wait(1s)
+  expect ride.screen().contains("Finisher {last},") and ride.app.glass.ledger.fallen == fallen
+  ride.press("\x1b[D".repeat(last + 1))
+  ride.resize(80, 8)  // This is too short for the tree.
+  top = ride.screen()
+  expect top.contains("Finisher 1,")
+  ride.press("\x1b[B")
+  expect ride.screen() != top
+
+  ride.press("\x1b")
+  ride.wait(1s)
+  expect ride.app.glass.ledger.fallen > fallen
+}

@@ -60,7 +60,7 @@ pub fn App.bet(edit self) {
 
 pub fn App.point_at_contender(edit self) {
   @lift_finger()
-  if race.next_contender(@glass, @finger) is some(spot) { @finger = spot }
+  if race.next_contender(@glass, @finger, @speed) is some(spot) { @finger = spot }
 }
 
 // Your favorite's tree is on show from its finish until your next bet, and otherwise the latest.

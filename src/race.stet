@@ -1,5 +1,6 @@
 // The bet: your favorite against the drop that your sister backs. The first off the glass wins.
 import ./drop { Drop }
+import ./forces { Speed }
 import ./glass { Glass, Spot }
 
 pub type Outcome = won | lost | tied
@@ -72,10 +73,11 @@ fn rival_for(favorite: Spot, glass: Glass) -> Spot? {
 
 const contender_count = 6
 
-// The contenders are the heaviest drops in the top third of the glass. Returns the next one to the
-// right of the finger, or else the first.
-pub fn next_contender(glass: Glass, finger: Spot) -> Spot? {
-  high = in_sight(glass).filter(spot => 3 * spot.row < glass.rows)
+// The contenders are the heaviest drops that still cling in the top third of the glass. Returns the
+// next one to the right of the finger, or else the first.
+pub fn next_contender(glass: Glass, finger: Spot, speed: Speed) -> Spot? {
+  high =
+    in_sight(glass).filter(spot => 3 * spot.row < glass.rows and not glass.is_loose(spot, speed))
   by_weight = high.sorted_by(spot => -glass.drops[spot].volume)
   contenders = by_weight.first_items(contender_count).sorted_by(spot => (spot.column, spot.row))
   next = contenders.find_where(spot => (spot.column, spot.row) > (finger.column, finger.row))

@@ -29,7 +29,7 @@ test "you get the drop nearest the finger, and your sister its closest match" {
 
 test "there's no race on empty glass, and a lone drop has no rival" {
   var glass = glass_with([])
-  expect start(edit glass, at(0, 0)) is none and next_contender(glass, at(0, 0)) is none
+  expect start(edit glass, at(0, 0)) is none and next_contender(glass, at(0, 0), 0) is none
   glass.catch_rain(at(3, 3), 5)
   expect start(edit glass, at(0, 0)) is not none and glass.find(:rival) is none
 }
@@ -52,9 +52,9 @@ test "drops that finish in the same tick, or as one, tie" {
   expect score_after([[finisher([:favorite, :rival])]]) == Score { tied: 1 }
 }
 
-test "the contenders are high on the glass, and come round from left to right" {
-  glass = glass_with([(30, 1, 60), (10, 3, 50), (20, 4, 70)])
-  expect next_contender(glass, at(0, 0)) == at(10, 3)
-  expect next_contender(glass, at(10, 3)) == at(30, 1)
-  expect next_contender(glass, at(30, 1)) == at(10, 3)
+test "the contenders cling high on the glass, and come round from left to right" {
+  glass = glass_with([(30, 1, 60), (10, 3, 50), (20, 4, 70), (24, 0, 300)])
+  expect next_contender(glass, at(0, 0), 0) == at(10, 3)
+  expect next_contender(glass, at(10, 3), 0) == at(30, 1)
+  expect next_contender(glass, at(30, 1), 0) == at(10, 3)
 }

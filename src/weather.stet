@@ -68,7 +68,7 @@ fn run_drops(edit glass: Glass, edit rng: Rng, speed: Speed) -> List<Drop> {
 // The chance that a loose drop moves in a tick. It creeps when the pull barely beats the grip.
 fn pace(pull: Pull, grip: Int) -> F64 {
   excess = F64(pull.strength()) / F64(grip) - 1.0
-  0.08 + 0.72 * excess / (excess + 5.0)
+  0.07 + 0.6 * excess / (excess + 7.0)
 }
 
 // A drop follows the pull, but strongly prefers whichever glass ahead grips least. That's what

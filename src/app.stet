@@ -21,6 +21,7 @@ pub type App {
   pub readonly finishers: Finishers = Finishers.new(),
   // The position in `finishers.kept` of the tree that fills the screen, if one does.
   pub readonly open_tree: Size? = none,
+  pub is_help_open: Bool = false,
   rng: Rng,
 }
 

@@ -22,7 +22,8 @@ pub fn show(app: App) {
 
 // One line on the race, which is shown even when there's no room for the sidebar.
 pub fn headline(app: App) -> Str {
-  race = app.race else return "Tab finds a likely drop, and Enter bets on it."
+  race = app.race
+    else return "The arrows move your finger. Tab finds a likely drop, and Enter bets on it."
   match race.outcome {
     some(:won) => "Your drop won! t shows its tree, and Tab finds another."
     some(:lost) => "Your sister's drop got there first. Tab finds another."

@@ -3,6 +3,7 @@ import extra/term_ui as ui
 import extra/tui { Key }
 import ./app { App }
 import ./forces { Coating }
+import ./help
 import ./picture
 import ./sidebar
 import ./trees
@@ -43,7 +44,20 @@ fn ride_screen(edit app: App) {
   if ui.is_pressed(:char('+'), help: "faster") or ui.is_pressed(:char('=')) { app.speed_up() }
   if ui.is_pressed(:char('-'), help: "slower") { app.slow_down() }
   if ui.is_pressed(:char('t'), help: "trees") { app.open_trees() }
-  if ui.is_pressed(:char('p'), help: "pause") { app.toggle_pause() }
+  if ui.is_pressed(:char('p')) { app.toggle_pause() }
+  if ui.is_pressed(:char('?'), help: "all keys") { app.is_help_open = true }
+  if app.is_help_open { help_dialog(edit app) }
+}
+
+fn help_dialog(edit app: App) {
+  ui.dialog("help", "How to play", width: :fixed(66), () => {
+    help.show()
+    if ui.is_pressed(:escape, help: "close") or ui.is_pressed(:char('?')) {
+      app.is_help_open = false
+    }
+
+    if ui.is_pressed(:char('q'), help: "quit") { ui.quit() }
+  })
 }
 
 table Direction | arrow: Key | letter: Char | capital: Char | columns: Int | rows: Int {
@@ -69,7 +83,7 @@ fn finger_keys(edit app: App) {
 
   if ui.is_pressed(:char('w'), help: "wax") { app.toggle_smearing(:wax) }
   if ui.is_pressed(:char('s'), help: "soap") { app.toggle_smearing(:soap) }
-  if ui.is_pressed(:char('e'), help: "wipe") { app.toggle_smearing(:bare) }
+  if ui.is_pressed(:char('e')) { app.toggle_smearing(:bare) }
   if ui.is_pressed(:escape) { app.lift_finger() }
 }
 

@@ -197,3 +197,39 @@ test "the arrows go through the finishers and scroll a tree, while the rain wait
   ride.wait(1s)
   expect ride.app.glass.ledger.fallen > fallen
 }
+
+test "? explains the keys, and Esc goes back" {
+  var ride = Ride.new()
+  expect ride.screen().contains("? all keys  q quit")
+  ride.press("?")
+  expect ride.screen().contains("start or stop smearing wax or soap, or wiping")
+  ride.press("\x1b")
+  expect not ride.screen().contains("How to play")
+  ride.press("?q")
+  expect ride.session.has_quit()
+}
+
+type Extent = Int where 0 <= it <= 90
+
+type Action = press(u8) | wait | resize(Extent, Extent)
+
+test "no keys, at any screen size, break the ride" (seed: u32, actions: List<Action>) {
+  set_time_limit(120s)
+  var ride = Ride.new(72, 9, seed)
+  for action in actions {
+    match action {
+      :press(choice) => {
+        events = ride.session.active_events()
+        ride.session.send_event(events[choice % events.size])
+        _ = ride.frame()
+      }
+      :wait => ride.wait(250ms)
+      :resize(columns, rows) => ride.resize(columns, rows / 5)
+    }
+
+    // An undecided race always has your drop in it.
+    if ride.app.race is some(race) and race.outcome is none {
+      expect ride.app.glass.find(:favorite) is not none
+    }
+  }
+}

@@ -22,6 +22,8 @@ pub type App {
   // The position in `finishers.kept` of the tree that fills the screen, if one does.
   pub readonly open_tree: Size? = none,
   pub is_help_open: Bool = false,
+  // Whether the terminal has enough colors for the dim scenery behind the glass.
+  pub has_backdrop: Bool = true,
   rng: Rng,
 }
 

@@ -36,3 +36,8 @@ test "it says so if there's no terminal" {
   Terminal.attached = false
   expect main() == 1 and Log.lines.any(line => line.contains("can't use the terminal"))
 }
+
+test "a seed that isn't a number is refused" {
+  Env.arguments = ["--seed", "wet"]
+  expect main() == 2
+}

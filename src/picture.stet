@@ -25,7 +25,8 @@ pub fn draw(edit frame: Frame, app: App) {
 
       // A blank has no ink, so that a run of blanks needs no change of style.
       color = if cell.glyph == " " { tui.Color.usual } else { cell.ink.color() }
-      frame.put(column, row, cell.glyph, Style { color, background: cell.paper.color() })
+      background = if app.has_backdrop { cell.paper.color() } else { :black }
+      frame.put(column, row, cell.glyph, Style { color, background })
     }
   }
 }
@@ -70,7 +71,7 @@ fn with_coating(cell: Cell, coating: Coating) -> Cell {
   }
 
   smear = coating_tint(coating)
-  Cell { glyph, ink: cell.paper.mix(smear, 0.36), paper: cell.paper.mix(smear, 0.2) }
+  Cell { glyph, ink: cell.paper.mix(smear, 0.55), paper: cell.paper.mix(smear, 0.2) }
 }
 
 // The finger is a pair of brackets, so that it doesn't hide what it points at.

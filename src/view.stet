@@ -95,10 +95,14 @@ table title(is_paused: Bool, smearing: Coating?) -> Str {
   true  | _           => "Paused (p to go on)"
 }
 
+// A huge screen runs in slow motion. If ticks came faster than they're drawn, keys would be kept
+// waiting.
+fn beat(cell_count: Int) -> Duration { max(tick, 2us * cell_count) }
+
 fn window(edit app: App) {
   heading = "{app.speed} km/h ─ {title(app.is_paused, app.smearing)}"
   ui.panel(heading, width: :fill, height: :fill, () => ui.with_size((columns, rows) => {
-    if ui.every("tick", tick) {
+    if ui.every("tick", beat(columns * rows)) {
       app.fit(columns, rows)
       app.tick()
     }

@@ -233,3 +233,15 @@ test "no keys, at any screen size, break the ride" (seed: u32, actions: List<Act
     }
   }
 }
+
+test "a terminal with few colors gets black behind the glass" {
+  var ride = Ride.new()
+  has_backdrop = each(true, false)
+  ride.app.has_backdrop = has_backdrop
+  runs = ride.frame().runs()[5]
+  expect runs.any(run => run.style.background is :rgb(_, _, _)) == has_backdrop
+}
+
+test "only a huge screen slows the rain down" {
+  expect beat(0) == tick and beat(300 * 80) == tick and beat(1000 * 300) == 600ms
+}

@@ -68,6 +68,10 @@ spec fn keeps_marks(
     and marked_with(before, arrival, :rival) == marked_with(after, finisher, :rival)
 }
 
+spec fn beats(weight: Int, wind: Int, grip: Int) -> Bool {
+  weight * weight + wind * wind > grip * grip
+}
+
 // Every drop, apart from the one with this number, is where it was.
 spec fn only_moved(number: Int, before: Map<Spot, Drop>, after: Map<Spot, Drop>) -> Bool {
   every spot, drop in after {
@@ -104,6 +108,13 @@ pub fn Glass.grip_at(self, spot: Spot) -> Int {
 
 // Whether there's a drop here that the glass can't hold.
 pub fn Glass.is_loose(self, spot: Spot, speed: Speed) -> Bool {
+  claim result
+    == (@drops.get(spot) is some(lying)
+      and beats(lying.volume, forces.pull_on(lying.volume, speed).wind, @grip_at(spot)))
+
+  // In a parked car only weight counts, and a fine bead never runs, whatever is smeared under it.
+  claim if result and speed == 0 { @drops[spot].volume > max(@grip_at(spot), 20) }
+
   drop = @drops.get(spot) else return false
   forces.pull_on(drop.volume, speed).overcomes(@grip_at(spot))
 }

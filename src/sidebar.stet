@@ -11,7 +11,7 @@ pub const width = 28
 
 pub fn show(app: App) {
   ui.column(width: :fixed(width), () => {
-    ui.panel("You {app.score.won}, sister {app.score.lost}, tied {app.score.tied}", () => {
+    ui.panel("You {app.score.won}, sis {app.score.lost}, tied {app.score.tied}", () => {
       for mark in Mark.all { runner(app, mark) }
     })
 

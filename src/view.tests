@@ -143,7 +143,7 @@ test "Tab and Enter bet on a drop, whose star is in sight until it finishes" {
 
   score = ride.app.score
   expect score.won + score.lost + score.tied == 1
-  expect ride.screen().contains("You {score.won}, sister {score.lost}, tied {score.tied}")
+  expect ride.screen().contains("You {score.won}, sis {score.lost}, tied {score.tied}")
   expect ride.screen().contains("off the glass")
 }
 

@@ -11,3 +11,20 @@
 3. A trail comes out of the drop that made it, so no water appears or vanishes unaccounted for.
 4. My favorite stays marked through every merger, and no other drop takes its mark.
 5. A finisher's tree has every drop that it absorbed, and its numbers add up.
+
+## Other rules
+- Of two drops that touch, the larger keeps its place and its number. On a tie, the one that was
+  lying there does.
+- A trail only tops the glass up, so a drop on a fully wet track loses nothing. A drop always keeps
+  its last unit, and never takes water back from a trail.
+- Trails dry, and faster at speed. Drops, wax and soap never wear away.
+- A drop that slides off any edge of the glass is a finisher.
+- Your sister backs the drop most like yours in height and weight. If there's no other drop, yours
+  runs alone, and its finish is a win.
+- Drops that merge, or that finish in the same twentieth of a second, tie.
+- A new bet calls off one that's undecided, and doesn't count as a loss. Scores aren't saved.
+- The latest 500 finishers' trees are kept, and your last favorite's is always among them.
+- The rain waits while the trees are open. While it's paused, you can still smear and bet.
+- The glass is as large as the screen allows. When that shrinks, whatever is beyond the edge stays
+  there, out of sight, and no rain falls on it.
+- Below 70 columns there's no sidebar. Above 25,000 cells of glass, the rain runs in slow motion.

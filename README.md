@@ -31,8 +31,8 @@ aside, until a thick trail has wet it. The first marked drop off the glass wins.
   in a trail, run off or dried.
 - At every branch of a tree, a drop's volume is what it fell as, plus what it absorbed, minus its
   trail.
-- A merged drop is marked just when one of its two parts was. No two drops on the glass have the
-  same mark, and a mark leaves the glass only on a finisher or by a new pick.
+- A merged drop is marked if either of its parts was, and only then. No two drops on the glass
+  have the same mark, and a mark leaves the glass only on a finisher or by a new pick.
 
 ## What's only tested
 Which drops touch, where and how fast they run, and that every raindrop ends up in just one tree.

@@ -42,6 +42,10 @@ pub fn App.fit(edit self, columns: Size, rows: Size) {
 }
 
 pub fn App.tick(edit self) {
+  // **The only wind is the car's own.**
+  claim before Glass.slide(_, _, _, speed) { speed == old @speed }
+  claim if old @is_paused { identical(self, old self) }
+
   if @is_paused { return }
 
   @meters_driven += F64(@speed) / 3.6 / F64(weather.ticks_per_second)

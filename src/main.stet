@@ -7,7 +7,11 @@ import screen_io { ScreenIo }
 import terminal
 import extra/term_ui as ui
 import ./app { App }
+import ./glass { Glass }
 import ./view
+
+// Drops slide only in a tick of the ride, which gives them the car's own speed.
+claim never uses Glass.slide except [App.tick]
 
 // Races raindrops down the back window of a car.
 data Options {

@@ -1,0 +1,40 @@
+import ./drop { Volume }
+
+fn at(column: Int, row: Int) -> Spot { Spot { column, row } }
+
+// A ride whose glass has only these drops, with no head start.
+fn ride_with(speed: Speed, raindrops: [(Int, Int, Volume)]) -> App {
+  var app = App.new(1)
+  app.speed = speed
+  app.glass.resize(40, 8)
+  for (column, row, volume) in raindrops { app.glass.catch_rain(at(column, row), volume) }
+  app
+}
+
+test "the wind that moves a drop is the car's own" {
+  // This drop is as heavy as the wax can hold, so the least wind takes it.
+  speed = each(0, 40)
+  var app = ride_with(speed, [])
+  app.glass.resize(1, 1)
+  app.glass.smear(at(0, 0), :wax)
+  app.glass.catch_rain(at(0, 0), app.glass.grip_at(at(0, 0)))
+  fallen = app.glass.ledger.fallen
+  for _ in 0..100 { app.tick() }
+  expect app.glass.ledger.fallen == fallen  // No rain has tipped the balance.
+  expect app.glass.drops.is_empty() == (speed > 0)
+}
+
+test "a tick of the ride is a tick of the weather, at the car's speed" {
+  var app = App.new(1)
+  app.fit(30, 8)
+  var glass = copy app.glass, rng = copy app.rng
+  for speed in [0, 120, 10, 70] {
+    app.speed = speed
+    for _ in 0..40 {
+      app.tick()
+      _ = weather.tick(edit glass, edit rng, speed)
+    }
+
+    expect app.glass == glass
+  }
+}

@@ -26,6 +26,8 @@ pub type App {
   pub has_backdrop: Bool = true,
   rng: Rng,
 }
+  // **Every finisher gets a tree.** No drop is empty, so one that was left out would show here.
+  claim @finishers.water.volume == @glass.ledger.run_off
 
 // The glass has no size until `fit` gives it one.
 pub fn App.new(seed: u32) -> App { App { glass: Glass.new(0, 0, seed), rng: random.new(seed) } }
@@ -51,7 +53,13 @@ pub fn App.tick(edit self) {
   @meters_driven += F64(@speed) / 3.6 / F64(weather.ticks_per_second)
   finishers = weather.tick(edit @glass, edit @rng, @speed)
   if edit @race is some(current) { current.follow(@glass, finishers, edit @score) }
-  for drop in take finishers { @finishers.add(drop, @race?.picked) }
+  spec finished = finishers
+  for index, drop in take finishers {
+    invariant @finishers.water.volume
+      == (old @finishers).water.volume + finished[..index].sum(each => each.volume)
+
+    @finishers.add(drop, @race?.picked)
+  }
 }
 
 pub fn App.toggle_pause(edit self) { @is_paused = not @is_paused }

@@ -7,12 +7,25 @@ pub data Finisher { place: Int, drop: Frozen<Drop>, picked: Int? }
 // The rain never ends, so the oldest finishers are forgotten.
 const max_kept = 500
 
-pub type Finishers { pub readonly kept: List<Finisher> = [], count: Int = 0 }
+pub spec data Water { volume: Int }
+
+pub type Finishers {
+  pub readonly kept: List<Finisher> = [],
+  count: Int = 0,
+  // All the water that has been given a tree, including trees that are now forgotten.
+  pub readonly water: ProofOnly<Water> = proof_only(Water { volume: 0 }),
+}
 
 pub fn Finishers.new() -> Finishers { Finishers {} }
 
 pub fn Finishers.add(edit self, take drop: Drop, picked: Int?) {
+  // **The finisher's tree is kept just as it is,** and no other is forgotten until there are 500.
+  claim @kept.last() is some(latest) and identical(latest.drop.value, old drop)
+  claim if (old @kept).size < 500 { identical(@kept[..@kept.size - 1], old @kept[..]) }
+  claim @water.volume == (old @water).volume + (old drop).volume
+
   @count += 1
+  @water = proof_only(Water { volume: @water.volume + drop.volume })
   is_favorite = drop.has(:favorite)
   @kept.push(Finisher {
     place: @count,

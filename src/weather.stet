@@ -15,6 +15,9 @@ const largest_raindrop = 11
 
 // Moves time on by a tick, and returns the drops that finished, in order.
 pub fn tick(edit glass: Glass, edit rng: Rng, speed: Speed) -> List<Drop> {
+  // No finisher is left out.
+  claim glass.ledger.run_off == (old glass).ledger.run_off + result.sum(drop => drop.volume)
+
   drizzle(edit glass, edit rng)
   finishers = run_drops(edit glass, edit rng, speed)
   dry_trails(edit glass, edit rng, speed)

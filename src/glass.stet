@@ -1,5 +1,7 @@
 // The window, and all the water on it. Other modules choose where rain falls and which way a drop
 // tries to go, but only this one moves water, so its claims hold whatever they choose.
+part merging
+
 import random
 import ./drop { Drop, Mark, Volume }
 import ./forces { Coating, Grime, Speed }
@@ -123,9 +125,14 @@ pub fn Glass.is_loose(self, spot: Spot, speed: Speed) -> Bool {
 pub fn Glass.catch_rain(edit self, spot: Spot, volume: Volume) {
   claim water_in(@drops) == water_in(old @drops) + volume
 
+  // **It joins just the drops that it touches,** and only their marks pass on.
+  claim any merger: Merger {
+    settled(old @drops, none, raindrop(spot, @raindrop_count, volume), merger, @drops)
+  }
+
   @raindrop_count += 1
   @ledger.fallen += volume
-  settle(edit @drops, spot, Drop.new(@raindrop_count, volume))
+  _ = settle(edit @drops, spot, Drop.new(@raindrop_count, volume))
 }
 
 // Moves the drop at this spot by one cell, if it's loose. If that takes it off the glass, it has
@@ -163,7 +170,7 @@ pub fn Glass.slide(edit self, spot: Spot, heading: Heading, speed: Speed) -> Dro
   if dampness + trail > 0 { @films[spot] = Film { volume: dampness + trail, heading } }
 
   if stays_on_glass {
-    settle(edit @drops, next, drop)
+    _ = settle(edit @drops, next, drop)
     return none
   }
 
@@ -216,14 +223,17 @@ pub fn Glass.find(self, mark: Mark) -> Spot? {
 
 // Puts a drop on the glass. Of two that touch, the larger swallows the smaller and stays where it
 // is, and on a tie the one that was lying there wins. Having grown, it may then touch another.
-fn settle(edit drops: Map<Spot, Drop>, spot: Spot, take arrival: Drop) {
+// The result is only for the claims.
+fn settle(edit drops: Map<Spot, Drop>, spot: Spot, take arrival: Drop) -> ProofOnly<Merger> {
   proved require marked_with(drops, arrival, :favorite) <= 1
   proved require marked_with(drops, arrival, :rival) <= 1
 
   claim keeps_marks(old drops, old arrival, drops, none)
   claim water_in(drops) == water_in(old drops) + (old arrival).volume
   claim only_moved((old arrival).number, old drops, drops)
+  claim settled(old drops, none, bead_at(spot, old arrival), result, drops)
 
+  spec var joined = List<Bead>()
   var place = spot, merged = arrival
   while touched_by(merged.volume, place, drops) is some(other_place) {
     invariant keeps_marks(old drops, old arrival, drops, merged)
@@ -231,8 +241,17 @@ fn settle(edit drops: Map<Spot, Drop>, spot: Spot, take arrival: Drop) {
     invariant only_moved((old arrival).number, old drops, drops)
     invariant merged.number == (old arrival).number
       or ((old drops).has(place) and (old drops)[place].number == merged.number)
+    invariant bead_at(place, merged) == grown(bead_at(spot, old arrival), joined)
+    invariant each_touched(bead_at(spot, old arrival), joined)
+    invariant every bead in joined {
+      (old drops).has(bead.spot) and bead == bead_at(bead.spot, (old drops)[bead.spot])
+    }
+
+    invariant every at, _ in old drops { drops.has(at) != joined.any(bead => bead.spot == at) }
+    invariant every at, drop in drops { (old drops).has(at) and identical((old drops)[at], drop) }
 
     var other = drops.swap_remove(other_place) else panic("a touched drop is on the glass")
+    spec joined = joined + [bead_at(other_place, other)]
     if other.volume >= merged.volume {
       swap(edit merged, edit other)
       place = other_place
@@ -242,6 +261,7 @@ fn settle(edit drops: Map<Spot, Drop>, spot: Spot, take arrival: Drop) {
   }
 
   drops[place] = merged
+  proof_only(Merger { joined })
 }
 
 // How far a drop reaches to each side, in tenths of a column.
@@ -259,10 +279,34 @@ const max_row_gap = 1
 // Returns the place of a drop that one of this volume would touch, if it were at this spot.
 fn touched_by(volume: Volume, spot: Spot, drops: Map<Spot, Drop>) -> Spot? {
   claim if result is some(place) { drops.has(place) } else { not drops.has(spot) }
+  claim if result is some(place) {
+    touches(spot, volume, place, drops[place].volume)
+  } else {
+    every place, other in drops { not touches(spot, volume, place, other.volume) }
+  }
 
   if drops.has(spot) { return spot }
+  prove every place, other in drops {
+    if touches(spot, volume, place, other.volume) {
+      -max_column_gap <= place.column - spot.column <= max_column_gap
+        and -max_row_gap <= place.row - spot.row <= max_row_gap
+    }
+  } by {
+    touching_is_near(spot, volume, place, other.volume)
+  }
+
   for down in -max_row_gap..=max_row_gap {
+    invariant every place, other in drops {
+      if place.row - spot.row < down { not touches(spot, volume, place, other.volume) }
+    }
+
     for across in -max_column_gap..=max_column_gap {
+      invariant every place, other in drops {
+        if place.row - spot.row == down and place.column - spot.column < across {
+          not touches(spot, volume, place, other.volume)
+        }
+      }
+
       place = Spot { column: spot.column + across, row: spot.row + down }
       other = drops.get(place) else continue
       reach = radius(volume) + radius(other.volume)

@@ -18,6 +18,9 @@ pub table Heading | across: Int | down: Int {
 }
 
 pub fn Spot.toward(self, heading: Heading) -> Spot {
+  // It's the next cell, and never upward.
+  claim result != self and -1 <= result.column - @column <= 1 and 0 <= result.row - @row <= 1
+
   Spot { column: @column + heading.across, row: @row + heading.down }
 }
 
@@ -153,6 +156,30 @@ pub fn Glass.slide(edit self, spot: Spot, heading: Heading, speed: Speed) -> Dro
 
   // **A marked drop stays marked,** on the glass or as the finisher.
   claim keeps_marks(old @drops, none, @drops, result)
+
+  // **It goes one cell, less the trail that it leaves,** and there it joins just the drops that it
+  // touches, or else it finishes. Only their marks pass on.
+  claim if (old self).is_loose(spot, speed) {
+    trail = @dampness_at(spot) - (old self).dampness_at(spot)
+    runner = bead_at(spot, (old @drops)[spot])
+    arrival = Bead { ..runner, spot: spot.toward(heading), volume: runner.volume - trail }
+    if result is some(finisher) {
+      bead_at(arrival.spot, finisher) == arrival and only_left(spot, old @drops, @drops)
+    } else {
+      any merger: Merger { settled(old @drops, spot, arrival, merger, @drops) }
+    }
+  }
+
+  // The trail only tops up the spot that it left, and leaves the drop its last unit.
+  claim if (old self).is_loose(spot, speed) {
+    was = (old self).dampness_at(spot)
+    @dampness_at(spot)
+      == max(was, min(@coating_at(spot).soaks_up, was + (old @drops)[spot].volume - 1))
+  }
+
+  claim every other: Spot {
+    other == spot or @films.get(other) == (old @films).get(other)
+  }
 
   // A loose drop at the edge does finish.
   claim (result is not none)

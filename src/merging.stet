@@ -95,3 +95,10 @@ spec fn settled(
           and not touches(merged.spot, merged.volume, spot, drop.volume))
     }
 }
+
+// The drop at `from` is gone, and every other is exactly as it was.
+spec fn only_left(from: Spot, before: Map<Spot, Drop>, after: Map<Spot, Drop>) -> Bool {
+  every spot: Spot {
+    identical(after.get(spot), if spot == from { none } else { before.get(spot) })
+  }
+}

@@ -22,6 +22,22 @@ pub type Drop {
   claim @volume == @fell_as + @absorbed.sum(other => other.volume) - @trail
   claim @trail >= 0
 
+// How many times the raindrop with this number is in a drop's tree.
+pub spec fn copies(drop: Drop, number: Int) -> Int {
+  claim result >= 0
+
+  own = if drop.number == number { 1 } else { 0 }
+  own + drop.absorbed.sum(other => copies(other.value, number))
+}
+
+pub spec fn same_but_for(mark: Mark, drop: Drop, other: Drop) -> Bool {
+  drop.number == other.number
+    and drop.fell_as == other.fell_as
+    and drop.volume == other.volume
+    and identical(drop.absorbed, other.absorbed)
+    and every each: Mark { each == mark or drop.has(each) == other.has(each) }
+}
+
 pub fn Drop.new(number: Int, volume: Volume) -> Drop {
   claim result.number == number and result.volume == volume and result.absorbed.is_empty()
   claim every mark: Mark { not result.has(mark) }

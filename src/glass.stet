@@ -3,7 +3,7 @@
 part merging
 
 import random
-import ./drop { Drop, Mark, Volume }
+import ./drop { Drop, Mark, Volume, copies, same_but_for }
 import ./forces { Coating, Grime, Speed }
 
 // A cell of the glass, counted from the top left. It's twice as tall as it's wide.
@@ -49,6 +49,18 @@ pub type Glass {
   // **No two drops have the same mark,** and only a new pick or a finish takes one off the glass.
   claim marked(@drops, :favorite) <= 1 and marked(@drops, :rival) <= 1
   claim every method except [slide, pick] { keeps_marks(old @drops, none, @drops, none) }
+
+  // **Nothing but rain, a slide or a pick changes any drop,** and those say just how.
+  claim every method except [catch_rain, slide, pick] { identical(@drops, old @drops) }
+
+  // **No raindrop is in two trees,** or twice in one.
+  claim every number: Int {
+    copies_in(@drops, number) <= if number <= @raindrop_count { 1 } else { 0 }
+  }
+
+spec fn copies_in(drops: Map<Spot, Drop>, number: Int) -> Int {
+  drops.values().sum(drop => copies(drop, number))
+}
 
 spec fn water_in(drops: Map<Spot, Drop>) -> Int { drops.values().sum(drop => drop.volume) }
 
@@ -128,6 +140,13 @@ pub fn Glass.is_loose(self, spot: Spot, speed: Speed) -> Bool {
 pub fn Glass.catch_rain(edit self, spot: Spot, volume: Volume) {
   claim water_in(@drops) == water_in(old @drops) + volume
 
+  // **It goes into a tree,** and no tree loses a raindrop.
+  claim @raindrop_count == old @raindrop_count + 1
+  claim every number: Int {
+    copies_in(@drops, number)
+      == copies_in(old @drops, number) + if number == @raindrop_count { 1 } else { 0 }
+  }
+
   // **It joins just the drops that it touches,** and only their marks pass on.
   claim any merger: Merger {
     settled(old @drops, none, raindrop(spot, @raindrop_count, volume), merger, @drops)
@@ -181,6 +200,13 @@ pub fn Glass.slide(edit self, spot: Spot, heading: Heading, speed: Speed) -> Dro
     other == spot or @films.get(other) == (old @films).get(other)
   }
 
+  // **Every raindrop stays in a tree,** on the glass or the finisher's.
+  claim every number: Int {
+    copies_in(old @drops, number)
+      == copies_in(@drops, number)
+        + if result is some(finisher) { copies(finisher, number) } else { 0 }
+  }
+
   // A loose drop at the edge does finish.
   claim (result is not none)
     == ((old self).is_loose(spot, speed) and not @contains(spot.toward(heading)))
@@ -228,6 +254,10 @@ pub fn Glass.smear(edit self, spot: Spot, coating: Coating) {
 pub fn Glass.pick(edit self, mark: Mark, spot: Spot?) {
   claim every place, drop in @drops { drop.has(mark) == (spot == place) }
 
+  // Nothing else about any drop changes.
+  claim every place: Spot { @drops.has(place) == (old @drops).has(place) }
+  claim every place, drop in @drops { same_but_for(mark, drop, (old @drops)[place]) }
+
   if @find(mark) is some(former) { @drops[former].set_mark(mark, false) }
   prove marked(@drops, mark) == 0
   if spot is some(place) and edit @drops.get(place) is some(drop) { drop.set_mark(mark, true) }
@@ -259,6 +289,9 @@ fn settle(edit drops: Map<Spot, Drop>, spot: Spot, take arrival: Drop) -> ProofO
   claim water_in(drops) == water_in(old drops) + (old arrival).volume
   claim only_moved((old arrival).number, old drops, drops)
   claim settled(old drops, none, bead_at(spot, old arrival), result, drops)
+  claim every number: Int {
+    copies_in(drops, number) == copies_in(old drops, number) + copies(old arrival, number)
+  }
 
   spec var joined = List<Bead>()
   var place = spot, merged = arrival
@@ -269,6 +302,11 @@ fn settle(edit drops: Map<Spot, Drop>, spot: Spot, take arrival: Drop) -> ProofO
     invariant merged.number == (old arrival).number
       or ((old drops).has(place) and (old drops)[place].number == merged.number)
     invariant bead_at(place, merged) == grown(bead_at(spot, old arrival), joined)
+    invariant every number: Int {
+      copies_in(drops, number) + copies(merged, number)
+        == copies_in(old drops, number) + copies(old arrival, number)
+    }
+
     invariant each_touched(bead_at(spot, old arrival), joined)
     invariant every bead in joined {
       (old drops).has(bead.spot) and bead == bead_at(bead.spot, (old drops)[bead.spot])

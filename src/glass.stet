@@ -50,6 +50,9 @@ pub type Glass {
   claim marked(@drops, :favorite) <= 1 and marked(@drops, :rival) <= 1
   claim every method except [slide, pick] { keeps_marks(old @drops, none, @drops, none) }
 
+  // **A mark never passes to a stranger.** Every raindrop that was in the marked drop still is.
+  claim every method except [slide, pick] { marks_follow(old @drops, none, @drops, none) }
+
   // **Nothing but rain, a slide or a pick changes any drop,** and those say just how.
   claim every method except [catch_rain, slide, pick] { identical(@drops, old @drops) }
 
@@ -83,6 +86,23 @@ spec fn keeps_marks(
 ) -> Bool {
   marked_with(before, arrival, :favorite) == marked_with(after, finisher, :favorite)
     and marked_with(before, arrival, :rival) == marked_with(after, finisher, :rival)
+}
+
+// Counts a raindrop in the trees of the drops with a mark, including one that's off the glass.
+spec fn marked_copies(drops: Map<Spot, Drop>, extra: Drop?, mark: Mark, number: Int) -> Int {
+  drops.values().sum(drop => if drop.has(mark) { copies(drop, number) } else { 0 })
+    + if extra is some(drop) and drop.has(mark) { copies(drop, number) } else { 0 }
+}
+
+spec fn marks_follow(
+  before: Map<Spot, Drop>,
+  arrival: Drop?,
+  after: Map<Spot, Drop>,
+  finisher: Drop?,
+) -> Bool {
+  every mark: Mark, number: Int {
+    marked_copies(before, arrival, mark, number) <= marked_copies(after, finisher, mark, number)
+  }
 }
 
 spec fn beats(weight: Int, wind: Int, grip: Int) -> Bool {
@@ -175,6 +195,7 @@ pub fn Glass.slide(edit self, spot: Spot, heading: Heading, speed: Speed) -> Dro
 
   // **A marked drop stays marked,** on the glass or as the finisher.
   claim keeps_marks(old @drops, none, @drops, result)
+  claim marks_follow(old @drops, none, @drops, result)
 
   // **It goes one cell, less the trail that it leaves,** and there it joins just the drops that it
   // touches, or else it finishes. Only their marks pass on.
@@ -286,6 +307,7 @@ fn settle(edit drops: Map<Spot, Drop>, spot: Spot, take arrival: Drop) -> ProofO
   proved require marked_with(drops, arrival, :rival) <= 1
 
   claim keeps_marks(old drops, old arrival, drops, none)
+  claim marks_follow(old drops, old arrival, drops, none)
   claim water_in(drops) == water_in(old drops) + (old arrival).volume
   claim only_moved((old arrival).number, old drops, drops)
   claim settled(old drops, none, bead_at(spot, old arrival), result, drops)
@@ -297,6 +319,7 @@ fn settle(edit drops: Map<Spot, Drop>, spot: Spot, take arrival: Drop) -> ProofO
   var place = spot, merged = arrival
   while touched_by(merged.volume, place, drops) is some(other_place) {
     invariant keeps_marks(old drops, old arrival, drops, merged)
+    invariant marks_follow(old drops, old arrival, drops, merged)
     invariant water_in(drops) + merged.volume == water_in(old drops) + (old arrival).volume
     invariant only_moved((old arrival).number, old drops, drops)
     invariant merged.number == (old arrival).number

@@ -53,6 +53,8 @@ pub fn Drop.has(self, mark: Mark) -> Bool {
 }
 
 pub fn Drop.set_mark(edit self, mark: Mark, is_on: Bool) {
+  claim @has(mark) == is_on and same_but_for(mark, self, old self)
+
   match mark {
     :favorite => @is_favorite = is_on
     :rival => @is_rival = is_on

@@ -50,6 +50,11 @@ pub fn grip(coating: Coating, dampness: Int, grime: Grime) -> Int {
   claim result >= 20
   claim result <= coating.dry_grip * (100 + grime) / 100
 
+  // Dry glass has its full grip, soaked glass has the wet figure, and none has less than that.
+  claim if dampness == 0 { result == coating.dry_grip * (100 + grime) / 100 }
+  claim if dampness >= coating.soaks_up { result == coating.wet_grip * (100 + grime) / 100 }
+  claim result >= coating.wet_grip
+
   clean = if dampness >= coating.soaks_up {
     coating.wet_grip
   } else {

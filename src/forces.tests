@@ -9,6 +9,11 @@ test "wind moves a drop that gravity alone can't" {
   expect Pull { gravity: 30, wind: 40 }.strength() == 50
 }
 
+test "the wind grows with the square of the speed, and with the drop's width" {
+  expect [0, 30, 60, 90, 120].map(speed => pull_on(100, speed).wind) == [0, 10, 40, 90, 160]
+  expect [1, 4, 25, 400].map(volume => pull_on(volume, 60).wind) == [4, 8, 20, 80]
+}
+
 test "wax is slick, soap clings, and a wet track is easier than dry glass" {
   expect [grip(:wax, 0, 0), grip(:bare, 0, 0), grip(:soap, 0, 0)] == [20, 80, 220]
   expect [grip(:bare, 1, 0), grip(:bare, 3, 0), grip(:soap, 12, 0)] == [65, 35, 25]

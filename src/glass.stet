@@ -56,6 +56,13 @@ pub type Glass {
   // **Nothing but rain, a slide or a pick changes any drop,** and those say just how.
   claim every method except [catch_rain, slide, pick] { identical(@drops, old @drops) }
 
+  // Only slides and drying change the trails, and wax and soap never wear away.
+  claim every method except [slide, dry] { identical(@films, old @films) }
+  claim every method except [smear] { identical(@coatings, old @coatings) }
+
+  // Trails don't pile up. None is thicker than the thirstiest coating takes.
+  claim every _, film in @films { film.volume <= Coating.soap.soaks_up }
+
   // **No raindrop is in two trees,** or twice in one.
   claim every number: Int {
     copies_in(@drops, number) <= if number <= @raindrop_count { 1 } else { 0 }
@@ -140,6 +147,15 @@ fn Glass.grime_at(self, spot: Spot) -> Grime {
 }
 
 pub fn Glass.grip_at(self, spot: Spot) -> Int {
+  // The grip is that of the coating and the water on this very spot. Dirt adds up to half again.
+  spec coating = @coatings.get(spot) else :bare
+  claim coating.wet_grip <= result <= coating.dry_grip * 3 / 2
+  claim if @films.get(spot) is some(film) {
+    film.volume < coating.soaks_up or result <= coating.wet_grip * 3 / 2
+  } else {
+    result >= coating.dry_grip
+  }
+
   forces.grip(@coating_at(spot), @dampness_at(spot), @grime_at(spot))
 }
 
@@ -255,6 +271,12 @@ pub fn Glass.slide(edit self, spot: Spot, heading: Heading, speed: Speed) -> Dro
 // One unit of the trail on this spot dries. Drops themselves never do.
 pub fn Glass.dry(edit self, spot: Spot) {
   claim identical(@drops, old @drops)
+  claim @dampness_at(spot) == max((old self).dampness_at(spot) - 1, 0)
+  claim every other: Spot {
+    other == spot or @films.get(other) == (old @films).get(other)
+  }
+
+  claim @ledger == Ledger { ..old @ledger, dried: @ledger.dried }
 
   film = @films.get(spot) else return
   if film.volume > 1 {
@@ -268,6 +290,10 @@ pub fn Glass.dry(edit self, spot: Spot) {
 
 // Replaces the coating on a spot. The water there stays.
 pub fn Glass.smear(edit self, spot: Spot, coating: Coating) {
+  claim every place: Spot {
+    @coating_at(place) == if place == spot { coating } else { (old self).coating_at(place) }
+  }
+
   if coating is :bare { @coatings.swap_remove(spot) } else { @coatings[spot] = coating }
 }
 

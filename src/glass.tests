@@ -81,6 +81,25 @@ test "the wind blows a drop off the back edge" {
   expect glass.slide(at(19, 3), :right, 120)?.volume == 61
 }
 
+test "a drop finishes off any edge, and not a cell sooner" {
+  (column, row, heading) =
+    each((1, 4, Heading.down_left), (18, 4, :right), (18, 4, :down_right), (5, 8, :straight_down))
+  var glass = glass_with([(column, row, 200)])
+  expect glass.slide(at(column, row), heading, 0) is none
+  expect glass.slide(at(column, row).toward(heading), heading, 0)?.volume == 194
+}
+
+test "the dirt differs from spot to spot, and never changes" {
+  var glass = glass_with([])
+  grips = List.filled_by(200, index => glass.grip_at(at(index % 20, index / 20)))
+  expect grips[..20] != grips[20..40] and Set.of(grips[..20]).size > 10
+
+  glass.catch_rain(at(5, 5), 200)
+  _ = glass.slide(at(5, 5), :straight_down, 0)
+  for _ in 0..3 { glass.dry(at(5, 5)) }
+  expect grips == List.filled_by(200, index => glass.grip_at(at(index % 20, index / 20)))
+}
+
 test "a trail dries a unit at a time" {
   var glass = glass_with([(5, 5, 200)])
   _ = glass.slide(at(5, 5), :straight_down, 0)

@@ -57,3 +57,25 @@ test "every drop that finishes in a tick gets its tree, in order" {
   expect app.finishers.kept.map(finisher => finisher.place) == [1, 2, 3, 4, 5, 6, 7, 8]
   expect app.finishers.kept.filter_map(finisher => finisher.picked) == [4]
 }
+
+test "a new bet calls off an undecided one, and the old favorite's finish counts for nothing" {
+  var app = ride_with(0, [(5, 7, 4000), (20, 0, 5), (32, 0, 5)])
+  app.finger = at(5, 7)
+  app.bet()
+  app.finger = at(20, 0)
+  app.bet()
+  for _ in 0..20 { app.tick() }
+  expect app.finishers.kept.map(finisher => finisher.drop.number) == [1]
+  expect app.score == Score {} and app.race?.picked == 2 and app.finishers.last_favorite() is none
+}
+
+test "the latest tree is on show, or your favorite's from its finish until your next bet" {
+  var app = ride_with(0, [(5, 7, 4000), (20, 0, 4000), (30, 0, 4000), (38, 0, 5)])
+  expect app.featured_tree() is none
+  app.finger = at(5, 7)
+  app.bet()
+  while app.finishers.kept.size < 3 { app.tick() }
+  expect app.finishers.kept[0].picked == 1 and app.featured_tree() == 0
+  app.bet()
+  expect app.featured_tree() == 2
+}

@@ -25,6 +25,17 @@ pub type Race {
 
 // Marks the drop nearest to the finger, and a rival for it. Returns none if the glass is empty.
 pub fn start(edit glass: Glass, finger: Spot) -> Race? {
+  // A race starts undecided, with your mark on the bead that it names, and hers on another.
+  claim if result is some(race) {
+    race.outcome is none and every spot, drop in glass.drops {
+      if drop.has(:favorite) {
+        drop.number == race.picked and glass.contains(spot) and not drop.has(:rival)
+      }
+    }
+  } else {
+    identical(glass, old glass)
+  }
+
   favorite = try in_sight(glass).min_by(spot => distance_squared(spot, finger))
   rival = rival_for(favorite, glass)
   glass.pick(:favorite, favorite)
@@ -35,6 +46,20 @@ pub fn start(edit glass: Glass, finger: Spot) -> Race? {
 // Follows a tick. The first result goes on the score, and stands.
 pub fn Race.follow(edit self, glass: Glass, finishers: [Drop], edit score: Score) {
   claim if old @outcome is not none { @outcome == old @outcome and score == old score }
+
+  // **The first marked drop off the glass wins,** and that counts once.
+  spec yours = finishers.any(drop => drop.has(:favorite))
+  spec hers = finishers.any(drop => drop.has(:rival))
+  claim if old @outcome is none {
+    match @outcome {
+      none => not yours and not hers and score == old score
+      some(:won) => yours and not hers and score == Score { ..old score, won: (old score).won + 1 }
+      some(:lost) => hers
+        and not yours
+        and score == Score { ..old score, lost: (old score).lost + 1 }
+      some(:tied) => yours and hers and score == Score { ..old score, tied: (old score).tied + 1 }
+    }
+  }
 
   if glass.find(:favorite) is some(spot) { @path.add(spot) }
   if @outcome is not none { return }

@@ -27,6 +27,18 @@ test "you get the drop nearest the finger, and your sister its closest match" {
   expect glass.find(:favorite) == at(5, 2) and glass.find(:rival) == at(20, 2)
 }
 
+test "a row is as far from the finger as two columns" {
+  var glass = glass_with([(10, 7, 4), (13, 5, 4)])
+  expect start(edit glass, at(10, 5))?.picked == 2
+  expect start(edit glass, at(8, 5))?.picked == 1
+}
+
+test "of two matches your sister takes the one at your height, in a lane of its own" {
+  var glass = glass_with([(5, 2, 9), (17, 4, 9), (8, 2, 9), (16, 2, 9), (35, 2, 9)])
+  _ = start(edit glass, at(5, 2))
+  expect glass.find(:rival) == at(16, 2)
+}
+
 test "there's no race on empty glass, and a lone drop has no rival" {
   var glass = glass_with([])
   expect start(edit glass, at(0, 0)) is none and next_contender(glass, at(0, 0), 0) is none
@@ -57,4 +69,9 @@ test "the contenders cling high on the glass, and come round from left to right"
   expect next_contender(glass, at(0, 0), 0) == at(10, 3)
   expect next_contender(glass, at(10, 3), 0) == at(30, 1)
   expect next_contender(glass, at(30, 1), 0) == at(10, 3)
+}
+
+test "only the six heaviest are contenders" {
+  glass = glass_with(List.filled_by(8, lane => (5 * lane, 0, 10 + lane)))
+  expect next_contender(glass, at(39, 0), 0) == at(10, 0)
 }

@@ -101,3 +101,104 @@ test "in a long shower the races keep coming, and the glass doesn't fill up" {
   for _ in 0..180 * ticks_per_second { finishers += tick(edit glass, edit rng, speed).size }
   expect finishers > 30 and 50 < glass.drops.size < 350
 }
+
+// Glass of 40 by 25 with a fresh track, of 3 units, on every spot.
+fn tracked_glass() -> Glass {
+  var glass = Glass.new(40, 25, 1)
+  for column in 0..40 {
+    glass.catch_rain(at(column, 0), 400)
+    for row in 0..25 { _ = glass.slide(at(column, row), :straight_down, 0) }
+  }
+
+  glass
+}
+
+test "trails dry, and faster at speed" {
+  // Of 1,000 spots, this many lose a unit in a second.
+  (speed, expected) = each((0, 80), (80, 160), (120, 260))
+  var glass = tracked_glass(), rng = random.new(1)
+  for _ in 0..ticks_per_second { _ = tick(edit glass, edit rng, speed) }
+  expect (glass.ledger.dried - expected).abs() < expected / 4
+}
+
+test "with no new trails, the glass dries completely" {
+  var glass = tracked_glass(), rng = random.new(1)
+  for _ in 0..300 * ticks_per_second { dry_trails(edit glass, edit rng, 0) }
+  expect glass.films.is_empty() and glass.ledger.dried == 3000
+}
+
+// How many ticks, out of 1,000, move a drop of 150 from the top left of this glass.
+fn moves_from(start: Glass, speed: Speed) -> Int {
+  var rng = random.new(1), moves = 0
+  for _ in 0..1000 {
+    var glass = copy start
+    glass.catch_rain(at(0, 0), 150)
+    _ = run_drops(edit glass, edit rng, speed)
+    if not glass.drops.has(at(0, 0)) { moves += 1 }
+  }
+
+  moves
+}
+
+test "a sliding drop is quicker on a wet track, on wax and in the wind, and dry soap stops it" {
+  dry = Glass.new(1, 1, 1)
+  var wet = copy dry, waxed = copy dry, soaped = copy dry
+  wet.catch_rain(at(0, 0), 400)
+  _ = wet.slide(at(0, 0), :straight_down, 0)
+  waxed.smear(at(0, 0), :wax)
+  soaped.smear(at(0, 0), :soap)
+
+  on_dry = moves_from(dry, 0)
+  expect on_dry > 50 and moves_from(soaped, 0) == 0
+  expect on_dry + 70 < moves_from(wet, 0) < moves_from(waxed, 0) - 70
+  expect on_dry + 30 < moves_from(dry, 120)
+}
+
+test "a drop moves at most one cell in a tick, even when it lands on another runner" {
+  var start = Glass.new(9, 9, 1), rng = random.new(1), landings = 0
+  for index in 0..81 { start.smear(at(index % 9, index / 9), :wax) }
+  start.catch_rain(at(4, 0), 39)
+  start.catch_rain(at(5, 1), 35)
+  for _ in 0..1000 {
+    var glass = copy start
+    _ = run_drops(edit glass, edit rng, 60)
+    expect glass.drops.all((spot, drop) => drop.number != 1 or (spot.row <= 1 and spot.column <= 5))
+    if glass.drops.get(at(5, 1))?.number == 1 { landings += 1 }
+  }
+
+  expect landings > 50
+}
+
+test "drizzle falls on all of the glass and nowhere else, in beads of 1 to 11" {
+  var rng = random.new(1), spots = Set<Spot>(), volumes = Set<Int>(), count = 0
+  for _ in 0..20_000 {
+    var glass = Glass.new(3, 2, 1)
+    drizzle(edit glass, edit rng)
+    for spot, drop in glass.drops {
+      spots.add(spot)
+      volumes.add(drop.fell_as)
+      count += drop.raindrop_count()
+    }
+  }
+
+  expect spots == Set.of(List.filled_by(6, index => at(index % 3, index / 3)))
+  expect volumes.keys().sorted() == List.filled_by(11, index => index + 1)
+  expect 200 < count < 280
+}
+
+test "a drop runs along a slanting line of wax, and steers around dry soap" {
+  var on_wax = 0, on_soap = 0, on_bare = 0
+  for seed in 0..20 {
+    var waxed = Glass.new(40, 10, seed), soaped = Glass.new(40, 10, seed)
+    for row in 1..10 {
+      waxed.smear(at(5 + row, row), :wax)
+      soaped.smear(at(5, row), :soap)
+    }
+
+    on_wax += path_from(at(5, 0), waxed, 0, seed).count(spot => spot.column == 5 + spot.row)
+    on_soap += path_from(at(5, 0), soaped, 0, seed).count(spot => spot.column == 5)
+    on_bare += path_from(at(5, 0), Glass.new(40, 10, seed), 0, seed).count(spot => spot.column == 5)
+  }
+
+  expect on_wax > 180 and on_bare > 2 * on_soap
+}

@@ -79,3 +79,16 @@ test "the latest tree is on show, or your favorite's from its finish until your 
   app.bet()
   expect app.featured_tree() == 2
 }
+
+test "a drop that's out of sight stays there, so shrinking the screen can't win a race" {
+  var app = ride_with(0, [(30, 0, 400), (2, 0, 5)])
+  app.finger = at(30, 0)
+  app.bet()
+  app.fit(20, 8)
+  for _ in 0..100 { app.tick() }
+  expect app.glass.find(:favorite) == at(30, 0) and app.score == Score {}
+
+  app.fit(40, 8)
+  for _ in 0..400 { app.tick() }
+  expect app.score == Score { won: 1 }
+}

@@ -127,7 +127,7 @@ pub fn Glass.new(columns: Size, rows: Size, grime_seed: Int) -> Glass {
   Glass { columns, rows, grime_seed }
 }
 
-// Whatever is beyond the new edges stays there, out of sight, until it slides or dries.
+// Whatever is beyond the new edges stays there, out of sight.
 pub fn Glass.resize(edit self, columns: Size, rows: Size) { (@columns, @rows) = (columns, rows) }
 
 pub fn Glass.contains(self, spot: Spot) -> Bool {

@@ -1,0 +1,116 @@
+// These tests read the sidebar as a player would, from its text.
+
+fn ride(seed: u32, columns: Size, rows: Size) -> App {
+  var app = App.new(seed)
+  app.fit(columns, rows)
+  app
+}
+
+// The sidebar's rows, without their borders and padding.
+fn rows_of(app: App) -> List<Text> {
+  var session = ui.Session.new((width, 24))
+  frame = session.render((edit provider) => with ui.View = edit provider { show(app) })
+  frame.text().lines().map(line => line.trim_prefix("│").trim_suffix("│").words().list().join(" "))
+}
+
+// The number on the row with this name.
+fn amount(rows: [Text], name: Str) -> Int {
+  row = rows.first_where(each => each.starts_with(name)) else panic("no row for {name}")
+  digits = row.trim_prefix(name).trim_suffix("µl").replace(",", "")
+  digits.trim().to_int() else panic("no number in {row}")
+}
+
+test "the Water panel adds up, and each row is the water that it names" {
+  var app = ride(1, 30, 12)
+  for _ in 0..10 {
+    for _ in 0..40 { app.tick() }
+    rows = rows_of(app)
+    parts = ["= drops", "+ trails", "+ run off", "+ dried"].map(name => amount(rows, name))
+    expect amount(rows, "fallen") == parts.sum()
+    expect parts[0] == app.glass.drops.values().sum(drop => drop.volume)
+    expect parts[1] == app.glass.films.values().sum(film => film.volume)
+    expect parts[2] == app.finishers.kept.sum(finisher => finisher.drop.volume)
+  }
+
+  expect app.glass.films.size > 0 and app.glass.ledger.run_off > 0 and app.glass.ledger.dried > 0
+}
+
+test "a runner's rows give its volume, its pull with the wind, and the grip that holds it" {
+  is_heavy = each(false, true)
+  var app = ride(1, 30, 12), states = Set<Text>()
+  if is_heavy { app.point_at_contender() }
+  app.bet()
+  for _ in 0..4 { app.slow_down() }
+  for speed in 0..=120 by 10 {
+    rows = rows_of(app)
+    for (mark, name, row) in [(Mark.favorite, "★ Yours", 1), (:rival, "◆ Hers", 3)] {
+      spot = app.glass.find(mark) else panic("it isn't on the glass")
+      drop = app.glass.drops[spot]
+      wind = speed * speed * drop.volume.isqrt() / 900
+      squared_pull = drop.volume * drop.volume + wind * wind
+      (pull, grip) = (squared_pull.isqrt(), app.glass.grip_at(spot))
+      state = if squared_pull > grip * grip { "sliding" } else { meter(pull, grip) }
+      expect rows[row] == "{name} #{drop.number} {drop.volume} µl"
+      expect rows[row + 1] == "{state} pull {pull}/{grip}"
+      states.add(state)
+    }
+
+    app.speed_up()
+  }
+
+  // The wind takes the heavy drop, and fills the light one's meter.
+  expect if is_heavy { states.has("sliding") } else { states.size > 3 }
+}
+
+test meter {
+  0, 80  => "░░░░░░░░░░"
+  31, 80 => "███░░░░░░░"
+  80, 80 => "██████████"
+}
+
+test "a runner is not picked, out of sight or off the glass" {
+  var app = ride(1, 30, 12)
+  expect rows_of(app)[1..5] == ["★ Yours", "not picked", "◆ Hers", "not picked"]
+  app.bet()
+  app.fit(5, 12)
+  expect rows_of(app)[2] == "out of sight"
+  app.fit(30, 12)
+  while app.glass.find(:favorite) is not none { app.tick() }
+  expect rows_of(app)[1..3] == ["★ Yours", "off the glass"]
+}
+
+table news(is_yours_off: Bool, is_hers_off: Bool) -> Str {
+  true  | false => "Your drop won!"
+  false | true  => "Your sister's drop got there first."
+  true  | true  => "A dead heat!"
+  false | false => "First off the glass wins."
+}
+
+test "the headline and the score go to whichever drop left the glass first" {
+  var app = ride(1, 14, 8), told = Map<Text, Int>(), has_merged = false
+  expect headline(app).starts_with("The arrows move your finger.")
+  for _ in 0..40 {
+    app.bet()
+    while app.glass.find(:favorite) is some(yours) and app.glass.find(:rival) is some(hers) {
+      has_merged = has_merged or yours == hers
+      expect headline(app)
+        .starts_with(if yours == hers { "The two drops have merged!" } else { news(false, false) })
+      app.tick()
+    }
+
+    // The result stands, whatever the other drop goes on to do.
+    result = news(app.glass.find(:favorite) is none, app.glass.find(:rival) is none)
+    told.increment(result)
+    for _ in 0..40 {
+      expect headline(app).starts_with(result)
+      app.tick()
+    }
+
+    won = told.get(news(true, false)) else 0
+    lost = told.get(news(false, true)) else 0
+    tied = told.get(news(true, true)) else 0
+    expect rows_of(app)[0].contains("You {won}, sis {lost}, tied {tied}")
+  }
+
+  expect told.size == 3 and has_merged
+}

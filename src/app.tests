@@ -92,3 +92,22 @@ test "a drop that's out of sight stays there, so shrinking the screen can't win 
   for _ in 0..400 { app.tick() }
   expect app.score == Score { won: 1 }
 }
+
+test "the race's path is where your favorite has been" {
+  var app = ride_with(0, [(5, 0, 400), (17, 0, 400)]), visited = Set<Spot>()
+  app.bet()
+  app.tick()
+  while app.glass.find(:favorite) is some(spot) {
+    visited.add(spot)
+    app.tick()
+  }
+
+  expect visited.size >= 7 and app.race?.path == visited
+}
+
+test "Tab skips a drop that the wind is already moving" {
+  (speed, column) = each((0, 10), (120, 20))
+  var app = ride_with(speed, [(10, 0, 70), (20, 0, 5)])
+  app.point_at_contender()
+  expect app.finger == at(column, 0)
+}

@@ -37,6 +37,21 @@ test "it says so if there's no terminal" {
   expect main() == 1 and Log.lines.any(line => line.contains("can't use the terminal"))
 }
 
+// All that's drawn in the first moments of a run with this seed.
+fn opening(seed: Str) -> List<u8> {
+  Env.arguments = ["--seed", seed]
+  start = Stdout.out.size
+  Stdin.after(120ms, "q")
+  expect main() == 0
+  copy Stdout.out[start..]
+}
+
+test "--seed chooses the rain" {
+  run_as_written()
+  first = opening("7")
+  expect opening("7") == first and opening("8") != first
+}
+
 test "a seed that isn't a number is refused" {
   Env.arguments = ["--seed", "wet"]
   expect main() == 2

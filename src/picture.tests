@@ -115,3 +115,11 @@ test "as the lights pass, beads on the screen turn warm and cool again" {
 
   expect warm_counts.min() == 0 and warm_counts.any(count => count > 5)
 }
+
+test "a track fades as it dries" {
+  inks = [3, 2, 1].map(volume => {
+    with_film(night, Film { volume, heading: :right }, rgb(255, 0, 0)).ink.red
+  })
+
+  expect inks[0] > inks[1] > inks[2] > 0.0
+}

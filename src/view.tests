@@ -98,6 +98,43 @@ test "soap covers wax, e wipes both, and Esc lifts the finger" {
   expect ride.app.glass.coatings.is_empty()
 }
 
+test "each arrow and letter moves the finger one cell, or five with Shift" {
+  (arrow, letter, across, down) =
+    each(("D", "h", -1, 0), ("B", "j", 0, 1), ("A", "k", 0, -1), ("C", "l", 1, 0))
+  for (keys, cells) in [
+    ("\x1b[{arrow}", 1),
+    ("{letter}", 1),
+    ("\x1b[1;2{arrow}", 5),
+    (letter.upper_ascii(), 5),
+  ] {
+    var ride = Ride.new(80, 30)
+    start = ride.app.finger
+    ride.press(keys)
+    expect ride.app.finger
+      == Spot { column: start.column + across * cells, row: start.row + down * cells }
+  }
+}
+
+test "the title says what the finger is smearing" {
+  var ride = Ride.new()
+  for (key, words) in [("w", "Smearing wax"), ("s", "Smearing soap"), ("e", "Wiping")] {
+    ride.press(key)
+    expect ride.screen().contains("{words} ({key} to stop)")
+  }
+}
+
+test "you can smear and bet while it's paused" {
+  var ride = Ride.new()
+  ride.press("pwf")
+  expect ride.patch_size(:wax) == 11 and ride.app.glass.find(:favorite) is not none
+}
+
+test "the sidebar needs 70 columns" {
+  columns = each(69, 70)
+  var ride = Ride.new(columns, 24)
+  expect ride.screen().contains("Water") == (columns == 70)
+}
+
 test "the finger and its smear stay on the glass" {
   var ride = Ride.new()
   ride.press("h".repeat(50) + "k".repeat(50) + "w")
@@ -192,6 +229,8 @@ test "the arrows go through the finishers and scroll a tree, while the rain wait
   expect top.contains("Finisher 1,")
   ride.press("\x1b[B")
   expect ride.screen() != top
+  ride.press("\x1b[C")
+  expect ride.screen().contains("Finisher 2,")
 
   ride.press("\x1b")
   ride.wait(1s)

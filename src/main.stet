@@ -13,6 +13,9 @@ import ./view
 // Drops slide only in a tick of the ride, which gives them the car's own speed.
 claim never uses Glass.slide except [App.tick]
 
+// Only a bet moves a mark from one drop to another.
+claim never uses Glass.pick except [App.bet]
+
 // Races raindrops down the back window of a car.
 data Options {
   seed: u32?,  // start from the same rain each time

@@ -400,13 +400,13 @@ fn touched_by(volume: Volume, spot: Spot, drops: Map<Spot, Drop>) -> Spot? {
   }
 
   if drops.has(spot) { return spot }
+
+  // Any drop that it touches is within the area that's searched.
   prove every place, other in drops {
     if touches(spot, volume, place, other.volume) {
       -max_column_gap <= place.column - spot.column <= max_column_gap
         and -max_row_gap <= place.row - spot.row <= max_row_gap
     }
-  } by {
-    touching_is_near(spot, volume, place, other.volume)
   }
 
   for down in -max_row_gap..=max_row_gap {

@@ -31,14 +31,6 @@ spec fn touches(spot: Spot, volume: Int, other_spot: Spot, other_volume: Int) ->
   across * across + down * down <= reach * reach
 }
 
-// Drops that touch are within the area that `touched_by` searches.
-proof fn touching_is_near(spot: Spot, volume: Int, other_spot: Spot, other_volume: Int) {
-  claim if touches(spot, volume, other_spot, other_volume) {
-    -max_column_gap <= other_spot.column - spot.column <= max_column_gap
-      and -max_row_gap <= other_spot.row - spot.row <= max_row_gap
-  }
-}
-
 // The drop that an arrival becomes by joining these others, one after another. Each time, the
 // larger keeps its place and its number, the volumes add, and the marks of both are kept.
 spec fn grown(arrival: Bead, joined: [Bead]) -> Bead {

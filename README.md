@@ -24,16 +24,34 @@ Wax is slick and takes no trail, so drops let go early and run along it. Soap cl
 aside, until a thick trail has wet it. The first marked drop off the glass wins.
 
 ## What's proved
-- A drop moves only when its weight and the wind together beat the grip of the spot that it's on.
-  The figures for wind and grip are only tested.
-- A merger adds the two volumes exactly, and puts the swallowed drop in the other's tree.
-- What a trail adds to the glass is what the drops lose. All the rain that has fallen is in a drop,
-  in a trail, run off or dried.
-- At every branch of a tree, a drop's volume is what it fell as, plus what it absorbed, minus its
-  trail.
-- A merged drop is marked if either of its parts was, and only then. No two drops on the glass
-  have the same mark, and a mark leaves the glass only on a finisher or by a new pick.
+- **Moving.** A drop slides only when its weight and the wind together beat the grip of the spot
+  that it's on. The wind is that of the car's own speed, and there's none when it's parked. The grip
+  is that of the coating and the water on that spot. The figures for wind, grip and dirt are only
+  tested.
+- **Where it goes.** A sliding drop goes one cell, and a raindrop lands where it falls. There it
+  joins the drops that it touches, one after another until it touches no more, and each time the
+  larger keeps its place and its number. No other drop changes. Which way a drop heads, how soon it
+  goes and where the glass's edges are is only tested.
+- **Volumes.** A merger adds the two volumes exactly. A trail comes out of the drop that made it,
+  and only tops up the spot that it left. All the rain that has fallen is in a drop, in a trail, run
+  off or dried.
+- **Marks.** A merged drop is marked if either of its parts was, and only then, so a mark passes
+  only between drops that touch. No two drops on the glass have the same mark. Apart from a new bet,
+  every raindrop that was in a marked drop stays in it, on the glass or as a finisher.
+- **Trees.** Every raindrop goes into just one tree, and stays in one until it leaves the glass in a
+  finisher's. At every branch, a drop's volume is what it fell as, plus what it absorbed, minus its
+  trail. All the water that has run off is in finishers that were given a tree, and none of those
+  is forgotten until there are 500. Which one is forgotten then is only tested.
+- **The bet.** Given each tick's finishers, the first marked one decides the race, two in one tick
+  tie, and the result is counted once. That the race is given them all is only tested, and so is
+  which two drops a bet picks.
+
+The proofs stop at the state of the ride, and say nothing about the screen. They don't rule out a
+panic: overflow, indexes and a few lookups are checked at run time.
 
 ## What's only tested
-Which drops touch, where and how fast they run, and that every raindrop ends up in just one tree.
-Also who wins a bet, the lights, the keys and all that's drawn, including the trees and the star.
+- The weather: where rain falls, how fast trails dry, how a drop steers, that it's quicker on wax
+  and wet tracks, and that it waits while it's out of sight.
+- The keys, the seed and the passing lights.
+- All that's drawn. Tests compare each cell of the glass, the sidebar's figures, the headline and
+  each row of a tree with the state behind them.

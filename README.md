@@ -25,9 +25,9 @@ aside, until a thick trail has wet it. The first marked drop off the glass wins.
 
 ## What's proved
 - **Moving.** A drop slides only when its weight and the wind together beat the grip of the spot
-  that it's on. The wind is that of the car's own speed, and there's none when it's parked. The grip
-  is that of the coating and the water on that spot. The figures for wind, grip and dirt are only
-  tested.
+  that it's on. The wind is that of the car's own speed, and there's none when it's parked. A dry
+  spot has its coating's full grip, and a soaked one its wet grip, plus some for dirt. The figures
+  for wind and grip, and the grip of glass that's partly wet, are only tested.
 - **Where it goes.** A sliding drop goes one cell, and a raindrop lands where it falls. There it
   joins the drops that it touches, one after another until it touches no more, and each time the
   larger keeps its place and its number. No other drop changes. Which way a drop heads, how soon it

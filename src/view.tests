@@ -248,6 +248,16 @@ test "? explains the keys, and Esc goes back" {
   expect ride.session.has_quit()
 }
 
+test "closing the help card on a narrow screen doesn't strand your drop" {
+  var ride = Ride.new(60, 20, seed: 2)
+  rows = ride.app.glass.rows
+  ride.press("\t\r?")
+  while ride.app.glass.find(:favorite) is some(spot) and spot.row < rows { ride.wait(tick) }
+  ride.press("\x1b")
+  ride.wait(2s)
+  expect ride.app.glass.find(:favorite) is none
+}
+
 type Extent = Int where 0 <= it <= 90
 
 type Action = press(u8) | wait | resize(Extent, Extent)

@@ -283,6 +283,22 @@ test "no keys, at any screen size, break the ride" (seed: u32, actions: List<Act
   }
 }
 
+test "only the screen's size sets the finish line, whichever key is pressed" {
+  var ride = Ride.new(each(90, 73, 72, 70, 69, 60, 40, 25, 10), 16)
+  ride.press("+".repeat(8))
+  while ride.app.finishers.kept.is_empty() { ride.wait(tick) }  // Now t has a tree to open.
+  size = (ride.app.glass.columns, ride.app.glass.rows)
+  for event in ride.session.active_events() {
+    ride.session.send_event(event)
+    _ = ride.frame()
+    ride.wait(tick)
+    expect (ride.app.glass.columns, ride.app.glass.rows) == size
+    ride.press("\x1b")  // This closes whatever the key opened.
+    ride.wait(tick)
+    expect (ride.app.glass.columns, ride.app.glass.rows) == size
+  }
+}
+
 test "a terminal with few colors gets black behind the glass" {
   var ride = Ride.new()
   has_backdrop = each(true, false)

@@ -18,8 +18,10 @@ const min_window_width = 42
 // `if ui.is_pressed(…)` or `if ui.every(…)`.
 pub fn show(edit app: App) {
   if app.open_tree is some(at) { tree_screen(edit app, at) } else { ride_screen(edit app) }
+}
+
+fn quit_key() {
   if ui.is_pressed(:char('q'), help: "quit") { ui.quit() }
-  ui.key_help()
 }
 
 // The rain waits while this is open, so the list of finishers holds still.
@@ -28,6 +30,8 @@ fn tree_screen(edit app: App, at: Size) {
   if ui.is_pressed(:left, help: "earlier") or ui.is_pressed(:char('h')) { app.turn_tree(-1) }
   if ui.is_pressed(:right, help: "later") or ui.is_pressed(:char('l')) { app.turn_tree(1) }
   if ui.is_pressed(:char('t'), help: "back") or ui.is_pressed(:escape) { app.close_trees() }
+  quit_key()
+  ui.key_help()
 }
 
 fn ride_screen(edit app: App) {
@@ -38,6 +42,10 @@ fn ride_screen(edit app: App) {
 
   ui.label(sidebar.headline(app))
 
+  // These two are listed first, so that a narrow screen has room for them.
+  if ui.is_pressed(:char('?'), help: "all keys") { app.is_help_open = true }
+  quit_key()
+
   if ui.is_pressed(:tab) { app.point_at_contender() }
   if ui.is_pressed(:enter, help: "bet") or ui.is_pressed(:char('f')) { app.bet() }
   finger_keys(edit app)
@@ -45,8 +53,11 @@ fn ride_screen(edit app: App) {
   if ui.is_pressed(:char('-'), help: "slower") { app.slow_down() }
   if ui.is_pressed(:char('t'), help: "trees") { app.open_trees() }
   if ui.is_pressed(:char('p')) { app.toggle_pause() }
-  if ui.is_pressed(:char('?'), help: "all keys") { app.is_help_open = true }
   if app.is_help_open { help_dialog(edit app) }
+
+  // The glass has the room that's left. If this wrapped, a dialog's shorter list of keys would move
+  // the finish line.
+  ui.column(height: :fixed(1), () => ui.key_help())
 }
 
 fn help_dialog(edit app: App) {
@@ -56,7 +67,7 @@ fn help_dialog(edit app: App) {
       app.is_help_open = false
     }
 
-    if ui.is_pressed(:char('q'), help: "quit") { ui.quit() }
+    quit_key()
   })
 }
 

@@ -248,6 +248,23 @@ test "? explains the keys, and Esc goes back" {
   expect ride.session.has_quit()
 }
 
+test "a narrow screen still says how to get help, quit and leave the trees" {
+  var ride = Ride.new(each(20, 40, 72), 12)
+  expect ride.screen().contains("? all keys  q quit")
+  while ride.app.finishers.kept.is_empty() { ride.wait(tick) }
+  ride.press("t")
+  expect ride.screen().contains("t back")
+}
+
+test "q quits from the ride, the help card and the trees" {
+  var ride = Ride.new(40, 10)
+  while ride.app.finishers.kept.is_empty() { ride.wait(tick) }
+  ride.press(each("", "?", "t"))
+  expect not ride.session.has_quit()
+  ride.press("q")
+  expect ride.session.has_quit()
+}
+
 test "closing the help card on a narrow screen doesn't strand your drop" {
   var ride = Ride.new(60, 20, seed: 2)
   rows = ride.app.glass.rows

@@ -93,6 +93,15 @@ test "a drop that's out of sight stays there, so shrinking the screen can't win 
   expect app.score == Score { won: 1 }
 }
 
+test "a drop that's out of sight can't swallow yours at the finish line" {
+  var app = ride_with(0, [(20, 7, 900), (20, 5, 200), (2, 0, 5)])
+  app.fit(40, 7)
+  app.finger = at(20, 5)
+  app.bet()
+  for _ in 0..200 { app.tick() }
+  expect app.score == Score { won: 1 } and app.glass.drops[at(20, 7)].volume == 900
+}
+
 test "the race's path is where your favorite has been" {
   var app = ride_with(0, [(5, 0, 400), (17, 0, 400)]), visited = Set<Spot>()
   app.bet()

@@ -56,6 +56,14 @@ pub type Glass {
   // **Nothing but rain, a slide or a pick changes any drop,** and those say just how.
   claim every method except [catch_rain, slide, pick] { identical(@drops, old @drops) }
 
+  // **What's out of sight is out of play.** No drop there changes or leaves, and none arrives.
+  claim every method except [pick] {
+    every spot: Spot {
+      (0 <= spot.column < old @columns and 0 <= spot.row < old @rows)
+        or identical(@drops.get(spot), (old @drops).get(spot))
+    }
+  }
+
   // Only slides and drying change the trails, and wax and soap never wear away.
   claim every method except [slide, dry] { identical(@films, old @films) }
   claim every method except [smear] { identical(@coatings, old @coatings) }
@@ -174,6 +182,8 @@ pub fn Glass.is_loose(self, spot: Spot, speed: Speed) -> Bool {
 
 // A raindrop lands, and merges with whatever it touches.
 pub fn Glass.catch_rain(edit self, spot: Spot, volume: Volume) {
+  require @contains(spot)
+
   claim water_in(@drops) == water_in(old @drops) + volume
 
   // **It goes into a tree,** and no tree loses a raindrop.

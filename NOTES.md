@@ -26,6 +26,6 @@
 - The latest 500 finishers' trees are kept, and your last favorite's is always among them.
 - The rain waits while the trees are open. While it's paused, you can still smear and bet.
 - The glass is as large as the screen allows. When that shrinks, whatever is beyond the edge stays
-  there, out of sight, and no rain falls on it. A drop there doesn't slide, though it still merges
-  with one that touches it from inside the edge, and trails there still dry.
+  there, out of sight, and no rain falls on it. A drop there neither slides nor merges, though
+  trails there still dry. Growing the screen back merges nothing, even if two drops then touch.
 - Below 70 columns there's no sidebar. Above 25,000 cells of glass, the rain runs in slow motion.

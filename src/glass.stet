@@ -138,9 +138,14 @@ pub fn Glass.new(columns: Size, rows: Size, grime_seed: Int) -> Glass {
 // Whatever is beyond the new edges stays there, out of sight.
 pub fn Glass.resize(edit self, columns: Size, rows: Size) { (@columns, @rows) = (columns, rows) }
 
-pub fn Glass.contains(self, spot: Spot) -> Bool {
-  0 <= spot.column < @columns and 0 <= spot.row < @rows
-}
+// The part of the glass that's in sight.
+data Area { columns: Size, rows: Size }
+
+fn Area.contains(self, spot: Spot) -> Bool { 0 <= spot.column < @columns and 0 <= spot.row < @rows }
+
+fn Glass.area(self) -> Area { Area { columns: @columns, rows: @rows } }
+
+pub fn Glass.contains(self, spot: Spot) -> Bool { @area().contains(spot) }
 
 pub fn Glass.coating_at(self, spot: Spot) -> Coating { @coatings.get(spot) else :bare }
 
@@ -167,20 +172,24 @@ pub fn Glass.grip_at(self, spot: Spot) -> Int {
   forces.grip(@coating_at(spot), @dampness_at(spot), @grime_at(spot))
 }
 
-// Whether there's a drop here that the glass can't hold.
+// Whether there's a drop here that the glass can't hold. One that's out of sight waits, since any
+// step would take it off the glass, and finish its race.
 pub fn Glass.is_loose(self, spot: Spot, speed: Speed) -> Bool {
   claim result
-    == (@drops.get(spot) is some(lying)
+    == (@contains(spot)
+      and @drops.get(spot) is some(lying)
       and beats(lying.volume, forces.pull_on(lying.volume, speed).wind, @grip_at(spot)))
 
   // In a parked car only weight counts, and a fine bead never runs, whatever is smeared under it.
   claim if result and speed == 0 { @drops[spot].volume > max(@grip_at(spot), 20) }
 
+  if not @contains(spot) { return false }
+
   drop = @drops.get(spot) else return false
   forces.pull_on(drop.volume, speed).overcomes(@grip_at(spot))
 }
 
-// A raindrop lands, and merges with whatever it touches.
+// A raindrop lands, and merges with whatever it touches that's in sight.
 pub fn Glass.catch_rain(edit self, spot: Spot, volume: Volume) {
   require @contains(spot)
 
@@ -195,12 +204,13 @@ pub fn Glass.catch_rain(edit self, spot: Spot, volume: Volume) {
 
   // **It joins just the drops that it touches,** and only their marks pass on.
   claim any merger: Merger {
-    settled(old @drops, none, raindrop(spot, @raindrop_count, volume), merger, @drops)
+    settled(@area(), old @drops, none, raindrop(spot, @raindrop_count, volume), merger, @drops)
   }
 
+  area = @area()
   @raindrop_count += 1
   @ledger.fallen += volume
-  _ = settle(edit @drops, spot, Drop.new(@raindrop_count, volume))
+  _ = settle(edit @drops, area, spot, Drop.new(@raindrop_count, volume))
 }
 
 // Moves the drop at this spot by one cell, if it's loose. If that takes it off the glass, it has
@@ -232,7 +242,7 @@ pub fn Glass.slide(edit self, spot: Spot, heading: Heading, speed: Speed) -> Dro
     if result is some(finisher) {
       bead_at(arrival.spot, finisher) == arrival and only_left(spot, old @drops, @drops)
     } else {
-      any merger: Merger { settled(old @drops, spot, arrival, merger, @drops) }
+      any merger: Merger { settled(@area(), old @drops, spot, arrival, merger, @drops) }
     }
   }
 
@@ -263,14 +273,14 @@ pub fn Glass.slide(edit self, spot: Spot, heading: Heading, speed: Speed) -> Dro
   dampness = @dampness_at(spot)
   coating = @coating_at(spot)
   next = spot.toward(heading)
-  stays_on_glass = @contains(next)
+  area = @area()
   var drop = @drops.swap_remove(spot) else panic("a loose drop is on the glass")
   trail = forces.trail_left(drop.volume, coating, dampness)
   drop.leave_trail(trail)
   if dampness + trail > 0 { @films[spot] = Film { volume: dampness + trail, heading } }
 
-  if stays_on_glass {
-    _ = settle(edit @drops, next, drop)
+  if area.contains(next) {
+    _ = settle(edit @drops, area, next, drop)
     return none
   }
 
@@ -337,8 +347,14 @@ pub fn Glass.find(self, mark: Mark) -> Spot? {
 
 // Puts a drop on the glass. Of two that touch, the larger swallows the smaller and stays where it
 // is, and on a tie the one that was lying there wins. Having grown, it may then touch another.
-// The result is only for the claims.
-fn settle(edit drops: Map<Spot, Drop>, spot: Spot, take arrival: Drop) -> ProofOnly<Merger> {
+// Drops outside the area take no part. The result is only for the claims.
+fn settle(
+  edit drops: Map<Spot, Drop>,
+  area: Area,
+  spot: Spot,
+  take arrival: Drop,
+) -> ProofOnly<Merger> {
+  proved require area.contains(spot)
   proved require marked_with(drops, arrival, :favorite) <= 1
   proved require marked_with(drops, arrival, :rival) <= 1
 
@@ -346,14 +362,14 @@ fn settle(edit drops: Map<Spot, Drop>, spot: Spot, take arrival: Drop) -> ProofO
   claim marks_follow(old drops, old arrival, drops, none)
   claim water_in(drops) == water_in(old drops) + (old arrival).volume
   claim only_moved((old arrival).number, old drops, drops)
-  claim settled(old drops, none, bead_at(spot, old arrival), result, drops)
+  claim settled(area, old drops, none, bead_at(spot, old arrival), result, drops)
   claim every number: Int {
     copies_in(drops, number) == copies_in(old drops, number) + copies(old arrival, number)
   }
 
   spec var joined = List<Bead>()
   var place = spot, merged = arrival
-  while touched_by(merged.volume, place, drops) is some(other_place) {
+  while touched_by(merged.volume, place, drops, area) is some(other_place) {
     invariant keeps_marks(old drops, old arrival, drops, merged)
     invariant marks_follow(old drops, old arrival, drops, merged)
     invariant water_in(drops) + merged.volume == water_in(old drops) + (old arrival).volume
@@ -366,9 +382,12 @@ fn settle(edit drops: Map<Spot, Drop>, spot: Spot, take arrival: Drop) -> ProofO
         == copies_in(old drops, number) + copies(old arrival, number)
     }
 
+    invariant area.contains(place)
     invariant each_touched(bead_at(spot, old arrival), joined)
     invariant every bead in joined {
-      (old drops).has(bead.spot) and bead == bead_at(bead.spot, (old drops)[bead.spot])
+      area.contains(bead.spot)
+        and (old drops).has(bead.spot)
+        and bead == bead_at(bead.spot, (old drops)[bead.spot])
     }
 
     invariant every at, _ in old drops { drops.has(at) != joined.any(bead => bead.spot == at) }
@@ -400,18 +419,27 @@ table radius(volume: Volume) -> Int {
 const max_column_gap = 3
 const max_row_gap = 1
 
-// Returns the place of a drop that one of this volume would touch, if it were at this spot.
-fn touched_by(volume: Volume, spot: Spot, drops: Map<Spot, Drop>) -> Spot? {
-  claim if result is some(place) { drops.has(place) } else { not drops.has(spot) }
+// Returns the place of a drop in the area that one of this volume would touch from this spot.
+fn touched_by(volume: Volume, spot: Spot, drops: Map<Spot, Drop>, area: Area) -> Spot? {
+  proved require area.contains(spot)
+
+  claim if result is some(place) {
+    drops.has(place) and area.contains(place)
+  } else {
+    not drops.has(spot)
+  }
+
   claim if result is some(place) {
     touches(spot, volume, place, drops[place].volume)
   } else {
-    every place, other in drops { not touches(spot, volume, place, other.volume) }
+    every place, other in drops {
+      if area.contains(place) { not touches(spot, volume, place, other.volume) }
+    }
   }
 
   if drops.has(spot) { return spot }
 
-  // Any drop that it touches is within the area that's searched.
+  // Any drop that it touches is among the cells that are searched.
   prove every place, other in drops {
     if touches(spot, volume, place, other.volume) {
       -max_column_gap <= place.column - spot.column <= max_column_gap
@@ -421,18 +449,24 @@ fn touched_by(volume: Volume, spot: Spot, drops: Map<Spot, Drop>) -> Spot? {
 
   for down in -max_row_gap..=max_row_gap {
     invariant every place, other in drops {
-      if place.row - spot.row < down { not touches(spot, volume, place, other.volume) }
+      if area.contains(place) and place.row - spot.row < down {
+        not touches(spot, volume, place, other.volume)
+      }
     }
 
     for across in -max_column_gap..=max_column_gap {
       invariant every place, other in drops {
-        if place.row - spot.row == down and place.column - spot.column < across {
+        if area.contains(place)
+            and place.row - spot.row == down
+            and place.column - spot.column < across {
           not touches(spot, volume, place, other.volume)
         }
       }
 
       place = Spot { column: spot.column + across, row: spot.row + down }
       other = drops.get(place) else continue
+      if not area.contains(place) { continue }
+
       reach = radius(volume) + radius(other.volume)
       if (10 * across).pow(2) + (20 * down).pow(2) <= reach.pow(2) { return place }
     }

@@ -89,6 +89,20 @@ test "a drop finishes off any edge, and not a cell sooner" {
   expect glass.slide(at(column, row).toward(heading), heading, 0)?.volume == 194
 }
 
+test "drops don't merge across the edge, and can again once the glass has grown" {
+  var glass = glass_with([(10, 5, 200), (5, 8, 4)])
+  glass.resize(10, 8)
+  glass.catch_rain(at(9, 5), 3)
+  glass.catch_rain(at(5, 7), 200)
+  expect glass.layout() == [(5, 7, 200), (5, 8, 4), (9, 5, 3), (10, 5, 200)]
+  expect glass.slide(at(10, 5), :down_left, 0) is none and glass.drops.has(at(10, 5))
+
+  glass.resize(20, 10)
+  glass.catch_rain(at(9, 5), 1)
+  _ = glass.slide(at(5, 7), :straight_down, 0)
+  expect glass.layout() == [(5, 8, 201), (10, 5, 204)]
+}
+
 test "the dirt differs from spot to spot, and never changes" {
   var glass = glass_with([])
   grips = List.filled_by(200, index => glass.grip_at(at(index % 20, index / 20)))

@@ -56,9 +56,10 @@ spec fn each_touched(arrival: Bead, joined: [Bead]) -> Bool {
 // The drops that an arrival joined, in order.
 spec data Merger { joined: List<Bead> }
 
-// The arrival joined just these drops, and no more are left touching it. Every other drop is
-// exactly as it was. If the arrival slid there, `from` is the spot that it left.
+// The arrival joined just these drops in the area, and no more there are left touching it. Every
+// other drop is exactly as it was. If the arrival slid there, `from` is the spot that it left.
 spec fn settled(
+  area: Area,
   before: Map<Spot, Drop>,
   from: Spot?,
   arrival: Bead,
@@ -69,7 +70,10 @@ spec fn settled(
   merged = grown(arrival, joined)
   each_touched(arrival, joined)
     and every bead in joined {
-      from != bead.spot and before.has(bead.spot) and bead == bead_at(bead.spot, before[bead.spot])
+      area.contains(bead.spot)
+        and from != bead.spot
+        and before.has(bead.spot)
+        and bead == bead_at(bead.spot, before[bead.spot])
     }
     and after.has(merged.spot)
     and bead_at(merged.spot, after[merged.spot]) == merged
@@ -84,7 +88,7 @@ spec fn settled(
           and not joined.any(bead => bead.spot == spot)
           and before.has(spot)
           and identical(before[spot], drop)
-          and not touches(merged.spot, merged.volume, spot, drop.volume))
+          and not (area.contains(spot) and touches(merged.spot, merged.volume, spot, drop.volume)))
     }
 }
 

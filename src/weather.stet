@@ -48,9 +48,8 @@ fn dry_trails(edit glass: Glass, edit rng: Rng, speed: Speed) {
 }
 
 fn run_drops(edit glass: Glass, edit rng: Rng, speed: Speed) -> List<Drop> {
-  // A drop that's out of sight waits. Any step would take it off the glass, and finish its race.
   runners = glass.drops.filter_map((spot, drop) => {
-    if glass.contains(spot) and glass.is_loose(spot, speed) { (spot, drop.number) } else { none }
+    if glass.is_loose(spot, speed) { (spot, drop.number) } else { none }
   })
 
   var finishers = List<Drop>()

@@ -56,3 +56,15 @@ test "a seed that isn't a number is refused" {
   Env.arguments = ["--seed", "wet"]
   expect main() == 2
 }
+
+test "the scenery is drawn behind the glass only if the terminal has the colors for it" {
+  run_as_written()
+  (name, has_colors) = each(("xterm", false), ("xterm-256color", true))
+  Env.vars["TERM"] = name
+  drawn = opening("7")
+
+  // These escapes set a background: black, another of the 16 colors, or one of the 256.
+  expect drawn.contains(";40m") == not has_colors
+  expect [41, 42, 43, 44, 45, 46, 47, 100].all(code => not drawn.contains(";{code}m"))
+  expect drawn.contains(";48;5;") == has_colors
+}

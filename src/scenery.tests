@@ -20,3 +20,12 @@ test "no light pops in or out at the window's edges" {
   shifted = lighting_at(x, 0.5, 1.0, lights(meters + 0.01, 9.0))
   expect (narrow.water.red - shifted.water.red).abs() < 2.0
 }
+
+test "the skyline drifts toward the back of the car" {
+  // Driving the length of a building moves every roof along by a building's width.
+  width = building_meters * skyline_parallax
+  places = List.filled_by(8, index => (F64(index) + 0.5) * width)
+  before = places.map(x => roof_at(0.0, x))
+  after = places.map(x => roof_at(building_meters, x))
+  expect after != before and after[1..] == before[..7]
+}

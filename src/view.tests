@@ -327,3 +327,13 @@ test "a terminal with few colors gets black behind the glass" {
 test "only a huge screen slows the rain down" {
   expect beat(0) == tick and beat(300 * 80) == tick and beat(1000 * 300) == 600ms
 }
+
+test "the rain's beat follows the size of the glass" {
+  set_time_limit(120s)
+  (columns, rows, period) = each((80, 24, tick), (330, 104, 60ms))
+  var ride = Ride { app: App.new(1), session: ui.Session.new((columns, rows)) }
+  _ = ride.frame()
+  ride.session.advance(period)
+  _ = ride.frame()
+  expect ride.session.next_timeout() == period
+}

@@ -64,6 +64,9 @@ pub type Glass {
     }
   }
 
+  // Only a resize moves the edges, which are the finish line.
+  claim every method except [resize] { @columns == old @columns and @rows == old @rows }
+
   // Only slides and drying change the trails, and wax and soap never wear away.
   claim every method except [slide, dry] { identical(@films, old @films) }
   claim every method except [smear] { identical(@coatings, old @coatings) }

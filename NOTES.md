@@ -4,6 +4,12 @@
 - SPEC.md doesn't say what wax and soap do. Here wax is slick and takes no trail, and soap clings
   and takes a thick one, so that one helps a drop and the other hinders it.
 - It speaks of betting, but of no opponent. Here your sister backs a rival drop, and there's a score.
+- Should a resize call off an undecided bet? Here it doesn't, so it can decide one: a smaller screen
+  brings the finish nearer, or hides your sister's drop so that yours wins. If it hides both, the
+  race waits until the screen grows or you bet again. Widening from 69 to 70 columns hides drops too,
+  since the sidebar then takes its room.
+- Should the rain wait behind the help card, as it does behind the trees? Here it goes on, so a race
+  can end unseen, and `p` does nothing until the card is closed.
 
 ## Rules that must always hold
 1. A drop moves only when gravity and wind overcome the grip of the glass beneath it.
@@ -19,13 +25,15 @@
   its last unit, and never takes water back from a trail.
 - Trails dry, and faster at speed. Drops, wax and soap never wear away.
 - A drop that slides off any edge of the glass is a finisher.
-- Your sister backs the drop most like yours in height and weight. If there's no other drop, yours
-  runs alone, and its finish is a win.
+- Your sister backs the drop most like yours in height and weight, but favors one about 12 columns
+  away over a closer match elsewhere. If there's no other drop, yours runs alone, and its finish is
+  a win.
 - Drops that merge, or that finish in the same twentieth of a second, tie.
 - A new bet calls off one that's undecided, and doesn't count as a loss. Scores aren't saved.
 - The latest 500 finishers' trees are kept, and your last favorite's is always among them.
 - The rain waits while the trees are open. While it's paused, you can still smear and bet.
-- The glass is as large as the screen allows. When that shrinks, whatever is beyond the edge stays
-  there, out of sight, and no rain falls on it. A drop there neither slides nor merges, though
-  trails there still dry. Growing the screen back merges nothing, even if two drops then touch.
+- The glass is as large as the screen allows, and no key changes its size. When the screen shrinks,
+  whatever is beyond the edge stays there, out of sight, and no rain falls on it. A drop there
+  neither slides nor merges, though trails there still dry. Growing the screen back merges nothing,
+  even if two drops then touch.
 - Below 70 columns there's no sidebar. Above 25,000 cells of glass, the rain runs in slow motion.

@@ -29,9 +29,12 @@ aside, until a thick trail has wet it. The first marked drop off the glass wins.
   spot has its coating's full grip, and a soaked one its wet grip, plus some for dirt. The figures
   for wind and grip, and the grip of glass that's partly wet, are only tested.
 - **Where it goes.** A sliding drop goes one cell, and a raindrop lands where it falls. There it
-  joins the drops that it touches, one after another until it touches no more, and each time the
-  larger keeps its place and its number. No other drop changes. Which way a drop heads, how soon it
-  goes and where the glass's edges are is only tested.
+  joins the drops in sight that it touches, one after another until it touches no more, and each
+  time the larger keeps its place and its number. No other drop changes. Which way a drop heads and
+  how soon it goes is only tested.
+- **Out of sight.** A drop that a smaller screen has left beyond the edge doesn't slide, swallow
+  another or get swallowed. That the edges follow the screen's size, and that no key moves them, is
+  only tested.
 - **Volumes.** A merger adds the two volumes exactly. A trail comes out of the drop that made it,
   and only tops up the spot that it left. All the rain that has fallen is in a drop, in a trail, run
   off or dried.
@@ -50,8 +53,8 @@ The proofs stop at the state of the ride, and say nothing about the screen. They
 panic: overflow, indexes and a few lookups are checked at run time.
 
 ## What's only tested
-- The weather: where rain falls, how fast trails dry, how a drop steers, that it's quicker on wax
-  and wet tracks, and that it waits while it's out of sight.
+- The weather: where rain falls, how fast trails dry, how a drop steers, and that it's quicker on
+  wax and wet tracks.
 - The keys, the seed and the passing lights.
 - All that's drawn. Tests compare each cell of the glass, the sidebar's figures, the headline and
   each row of a tree with the state behind them.

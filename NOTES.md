@@ -1,9 +1,6 @@
 # Notes
 
 ## Open questions
-- SPEC.md doesn't say what wax and soap do. Here wax is slick and takes no trail, and soap clings
-  and takes a thick one, so that one helps a drop and the other hinders it.
-- It speaks of betting, but of no opponent. Here your sister backs a rival drop, and there's a score.
 - Should a resize call off an undecided bet? Here it doesn't, so it can decide one: a smaller screen
   brings the finish nearer, or hides your sister's drop so that yours wins. If it hides both, the
   race waits until the screen grows or you bet again. Widening from 69 to 70 columns hides drops too,
@@ -36,4 +33,8 @@
   whatever is beyond the edge stays there, out of sight, and no rain falls on it. A drop there
   neither slides nor merges, though trails there still dry. Growing the screen back merges nothing,
   even if two drops then touch.
+- While it's paused and your finger is smearing, the title says both, and the key that stops each.
+- Before the first finisher, `t` says that no drop has finished, until the next key or a finish.
+- When the sidebar is short of rows, both runners get them first, then Water, then Finishers.
+- With 256 colors, wax is amber, soap is green, and the middle of a light has the light's own hue.
 - Below 70 columns there's no sidebar. Above 25,000 cells of glass, the rain runs in slow motion.

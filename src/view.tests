@@ -1,4 +1,5 @@
 import extra/tui { Frame }
+import ./drop { Mark }
 import ./glass { Spot }
 
 // The program on a screen with no terminal.
@@ -336,4 +337,90 @@ test "the rain's beat follows the size of the glass" {
   ride.session.advance(period)
   _ = ride.frame()
   expect ride.session.next_timeout() == period
+}
+
+const called_off = "Resized, so the bet is off. Tab finds another."
+
+// The line under the window.
+fn Ride.news(edit self) -> Text { @screen().lines().reversed()[1] }
+
+fn Ride.wait_for_finish(edit self, mark: Mark) {
+  while @app.glass.find(mark) is not none { @wait(tick) }
+}
+
+fn Ride.bets_counted(self) -> Int { @app.score.won + @app.score.lost + @app.score.tied }
+
+test "hiding your sister's drop calls the bet off, and yours still gets its starred tree" {
+  var ride = Ride.new(120, 30, seed: 4)
+  ride.press("p\t\t\t\t\t\r")
+  picked = ride.app.race?.picked else panic("no bet")
+  ride.resize(80, 24)
+  expect ride.news() == called_off and ride.screen().contains("out of sight")
+
+  ride.press("p")
+  ride.wait_for_finish(:favorite)
+  expect ride.screen().contains("You 0, sis 0, tied 0") and ride.news() == called_off
+  ride.press("t")
+  ride.resize(80, 400)
+  expect ride.screen().contains("★, made of") and ride.screen().contains("★ #{picked} ")
+}
+
+test "growing back doesn't revive a bet, and the next one counts" {
+  set_time_limit(120s)
+  var ride = Ride.new(120, 30, seed: 2)
+  ride.press("p\t\r")
+  spots = Mark.all.map(mark => ride.app.glass.find(mark))
+  ride.resize(80, 24)
+  ride.resize(120, 30)
+  expect Mark.all.map(mark => ride.app.glass.find(mark)) == spots and not spots.has(none)
+  expect ride.news() == called_off
+
+  ride.press("p")
+  for mark in Mark.all { ride.wait_for_finish(mark) }
+  expect ride.bets_counted() == 0 and ride.news() == called_off
+
+  ride.press("\t\r")
+  expect ride.news().starts_with("First off the glass wins.")
+  for mark in Mark.all { ride.wait_for_finish(mark) }
+  expect ride.bets_counted() == 1
+}
+
+test "one more row or column of glass calls the bet off, and so does one less" {
+  (columns, rows) = each((80, 25), (80, 23), (81, 24), (79, 24))
+  var ride = Ride.new()
+  ride.press("\t\r")
+  ride.resize(columns, rows)
+  expect ride.news() == called_off
+}
+
+test "a resize that leaves the glass the same size calls off nothing" {
+  var ride = Ride.new()
+  ride.press("\t\r")
+  for columns in [52, 80, 52] {
+    ride.resize(columns, 24)
+    expect (ride.app.glass.columns, ride.app.glass.rows) == (50, 20)
+    expect ride.news().starts_with("First off the glass wins.")
+  }
+
+  ride.wait_for_finish(:favorite)
+  expect ride.bets_counted() == 1
+}
+
+test "a win and its line outlast a resize" {
+  var ride = Ride.new(seed: 2)
+  ride.press("\t\r")
+  ride.wait_for_finish(:favorite)
+  ride.resize(90, 20)
+  expect ride.screen().contains("You 1, sis 0, tied 0")
+    and ride.news().starts_with("Your drop won!")
+}
+
+test "a resize behind the help card or the trees calls the bet off too" {
+  var ride = Ride.new()
+  while ride.app.finishers.kept.is_empty() { ride.wait(tick) }
+  ride.press("\t\r" + each("?", "t"))
+  ride.resize(80, 20)
+  ride.press("\x1b")
+  ride.wait(tick)
+  expect ride.news() == called_off
 }

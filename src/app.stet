@@ -2,7 +2,7 @@
 import random { Rng }
 import ./finishers { Finishers }
 import ./forces { Coating, Speed }
-import ./glass { Glass, Spot }
+import ./glass { Glass, Spot, marked, marks_in_sight }
 import ./race { Race, Score }
 import ./weather
 
@@ -28,6 +28,25 @@ pub type App {
 }
   // **Every finisher gets a tree.** No drop is empty, so one that was left out would show here.
   claim @finishers.water.volume == @glass.ledger.run_off
+
+  // **No bet is stalled out of sight.** While it's on, your drop is on the glass, and neither is
+  // hidden.
+  claim if is_on(@race) {
+    marked(@glass.drops, :favorite) == 1 and marks_in_sight(@glass)
+  }
+
+  // **No bet outlasts a change in the glass's size, and none scores by it.**
+  claim every method {
+    if @glass.columns != old @glass.columns or @glass.rows != old @glass.rows {
+      not is_on(@race) and @score == old @score
+    }
+  }
+
+  // Only a bet that's on can score, and one that's over stays as it ended until the next.
+  claim every method { is_on(old @race) or @score == old @score }
+  claim every method except [bet] { is_on(old @race) or @race?.outcome == (old @race)?.outcome }
+
+spec fn is_on(bet: Race?) -> Bool { bet is some(current) and current.outcome is none }
 
 // The glass has no size until `fit` gives it one.
 pub fn App.new(seed: u32) -> App { App { glass: Glass.new(0, 0, seed), rng: random.new(seed) } }

@@ -87,8 +87,14 @@ spec fn water_in(drops: Map<Spot, Drop>) -> Int { drops.values().sum(drop => dro
 
 spec fn film_water(films: Map<Spot, Film>) -> Int { films.values().sum(film => film.volume) }
 
-spec fn marked(drops: Map<Spot, Drop>, mark: Mark) -> Int {
+pub spec fn marked(drops: Map<Spot, Drop>, mark: Mark) -> Int {
   drops.values().count(drop => drop.has(mark))
+}
+
+pub spec fn marks_in_sight(glass: Glass) -> Bool {
+  every spot, drop in glass.drops {
+    if drop.has(:favorite) or drop.has(:rival) { glass.contains(spot) }
+  }
 }
 
 // Counts the drops with a mark, including one that's off the glass.

@@ -1,7 +1,7 @@
 // The bet: your favorite against the drop that your sister backs. The first off the glass wins.
 import ./drop { Drop }
 import ./forces { Speed }
-import ./glass { Glass, Spot }
+import ./glass { Glass, Spot, marked, marks_in_sight }
 
 pub type Outcome = won | lost | tied
 
@@ -34,6 +34,10 @@ pub fn start(edit glass: Glass, finger: Spot) -> Race? {
     }
   } else {
     identical(glass, old glass)
+  }
+
+  claim if result is not none {
+    marked(glass.drops, :favorite) == 1 and marks_in_sight(glass)
   }
 
   favorite = try in_sight(glass).min_by(spot => distance_squared(spot, finger))

@@ -1,9 +1,9 @@
 // What's left to chance: where the drizzle lands, when and where a loose drop runs, and which
 // trails dry.
 import random { Rng }
-import ./drop { Drop }
+import ./drop { Drop, Mark }
 import ./forces { Pull, Speed }
-import ./glass { Glass, Heading, Spot }
+import ./glass { Glass, Heading, Spot, marked, marks_in_sight }
 
 pub const ticks_per_second = 20
 
@@ -18,6 +18,14 @@ pub fn tick(edit glass: Glass, edit rng: Rng, speed: Speed) -> List<Drop> {
   // No finisher is left out.
   claim glass.ledger.run_off == (old glass).ledger.run_off + result.sum(drop => drop.volume)
 
+  // A mark leaves the glass only on a finisher, and never goes out of sight.
+  claim every mark: Mark {
+    marked((old glass).drops, mark)
+      == marked(glass.drops, mark) + result.count(drop => drop.has(mark))
+  }
+
+  claim if marks_in_sight(old glass) { marks_in_sight(glass) }
+
   drizzle(edit glass, edit rng)
   finishers = run_drops(edit glass, edit rng, speed)
   dry_trails(edit glass, edit rng, speed)
@@ -26,10 +34,15 @@ pub fn tick(edit glass: Glass, edit rng: Rng, speed: Speed) -> List<Drop> {
 
 // Covers the glass in beads, so that nobody has to wait for the first race.
 pub fn head_start(edit glass: Glass, edit rng: Rng) {
+  claim marked(glass.drops, :favorite) == marked((old glass).drops, :favorite)
+  claim if marks_in_sight(old glass) { marks_in_sight(glass) }
+
   for _ in 0..26 * ticks_per_second { drizzle(edit glass, edit rng) }
 }
 
 fn drizzle(edit glass: Glass, edit rng: Rng) {
+  claim if marks_in_sight(old glass) { marks_in_sight(glass) }
+
   for row in 0..glass.rows {
     for column in 0..glass.columns {
       if rng.chance(rain_chance) {
@@ -48,6 +61,8 @@ fn dry_trails(edit glass: Glass, edit rng: Rng, speed: Speed) {
 }
 
 fn run_drops(edit glass: Glass, edit rng: Rng, speed: Speed) -> List<Drop> {
+  claim if marks_in_sight(old glass) { marks_in_sight(glass) }
+
   runners = glass.drops.filter_map((spot, drop) => {
     if glass.is_loose(spot, speed) { (spot, drop.number) } else { none }
   })

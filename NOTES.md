@@ -1,10 +1,6 @@
 # Notes
 
 ## Open questions
-- Should a resize call off an undecided bet? Here it doesn't, so it can decide one: a smaller screen
-  brings the finish nearer, or hides your sister's drop so that yours wins. If it hides both, the
-  race waits until the screen grows or you bet again. Widening from 69 to 70 columns hides drops too,
-  since the sidebar then takes its room.
 - Should the rain wait behind the help card, as it does behind the trees? Here it goes on, so a race
   can end unseen, and `p` does nothing until the card is closed.
 
@@ -14,6 +10,7 @@
 3. A trail comes out of the drop that made it, so no water appears or vanishes unaccounted for.
 4. My favorite stays marked through every merger, and no other drop takes its mark.
 5. A finisher's tree has every drop that it absorbed, and its numbers add up.
+6. Resizing the terminal never wins, loses or stalls a bet.
 
 ## Other rules
 - Of two drops that touch, the larger keeps its place and its number. On a tie, the one that was
@@ -27,6 +24,11 @@
   a win.
 - Drops that merge, or that finish in the same twentieth of a second, tie.
 - A new bet calls off one that's undecided, and doesn't count as a loss. Scores aren't saved.
+- Any change in the glass's size calls off an undecided bet for good, even while paused, and the
+  line under the window says so until the next bet. It scores nothing, both drops keep their marks,
+  and yours still gets its starred tree. A decided bet keeps its result and its line.
+- The glass takes the screen's size at the next tick, or once the trees are closed. A resize that's
+  undone by then, or that leaves the glass the same size, calls off nothing.
 - The latest 500 finishers' trees are kept, and your last favorite's is always among them.
 - The rain waits while the trees are open. While it's paused, you can still smear and bet.
 - The glass is as large as the screen allows, and no key changes its size. When the screen shrinks,

@@ -51,8 +51,18 @@ spec fn is_on(bet: Race?) -> Bool { bet is some(current) and current.outcome is 
 // The glass has no size until `fit` gives it one.
 pub fn App.new(seed: u32) -> App { App { glass: Glass.new(0, 0, seed), rng: random.new(seed) } }
 
-// Makes the glass as large as its room on the screen.
+// Makes the glass as large as its room on the screen. A new size moves the finish line and can hide
+// a drop, so it calls off a bet that's on.
 pub fn App.fit(edit self, columns: Size, rows: Size) {
+  claim if columns == old @glass.columns and rows == old @glass.rows {
+    identical(@race, old @race)
+  } else if is_on(old @race) {
+    @race?.outcome == :called_off
+  }
+
+  is_resized = columns != @glass.columns or rows != @glass.rows
+  if is_resized and edit @race is some(current) { current.call_off() }
+
   @glass.resize(columns, rows)
   if @glass.ledger.fallen == 0 {
     weather.head_start(edit @glass, edit @rng)

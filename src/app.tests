@@ -90,7 +90,7 @@ test "a drop that's out of sight stays there, so shrinking the screen can't win 
 
   app.fit(40, 8)
   for _ in 0..400 { app.tick() }
-  expect app.score == Score { won: 1 }
+  expect app.finishers.last_favorite() is not none and app.score == Score {}
 }
 
 test "a drop that's out of sight can't swallow yours at the finish line" {

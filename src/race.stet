@@ -3,7 +3,7 @@ import ./drop { Drop }
 import ./forces { Speed }
 import ./glass { Glass, Spot, marked, marks_in_sight }
 
-pub type Outcome = won | lost | tied
+pub type Outcome = won | lost | tied | called_off
 
 pub data Score { won: Int = 0, lost: Int = 0, tied: Int = 0 }
 
@@ -12,6 +12,7 @@ pub fn Score.add(edit self, outcome: Outcome) {
     :won => @won += 1
     :lost => @lost += 1
     :tied => @tied += 1
+    :called_off => {}
   }
 }
 
@@ -62,6 +63,7 @@ pub fn Race.follow(edit self, glass: Glass, finishers: [Drop], edit score: Score
         and not yours
         and score == Score { ..old score, lost: (old score).lost + 1 }
       some(:tied) => yours and hers and score == Score { ..old score, tied: (old score).tied + 1 }
+      some(:called_off) => false
     }
   }
 
@@ -71,6 +73,11 @@ pub fn Race.follow(edit self, glass: Glass, finishers: [Drop], edit score: Score
   @outcome =
     outcome_of(finishers.any(drop => drop.has(:favorite)), finishers.any(drop => drop.has(:rival)))
   if @outcome is some(outcome) { score.add(outcome) }
+}
+
+// A race that's decided keeps its result.
+pub fn Race.call_off(edit self) {
+  if @outcome is none { @outcome = :called_off }
 }
 
 // Two drops that have merged finish together, which is a tie.

@@ -28,6 +28,7 @@ pub fn headline(app: App) -> Str {
     some(:won) => "Your drop won! t shows its tree, and Tab finds another."
     some(:lost) => "Your sister's drop got there first. Tab finds another."
     some(:tied) => "A dead heat! t shows the tree, and Tab finds another."
+    some(:called_off) => "Resized, so the bet is off. Tab finds another."
     none if app.glass.find(:favorite) == app.glass.find(:rival) => "The two drops have merged!"
     none => "First off the glass wins. Wax speeds a drop up, and soap holds it back."
   }

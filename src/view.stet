@@ -113,6 +113,8 @@ fn beat(cell_count: Int) -> Duration { max(tick, 2us * cell_count) }
 fn window(edit app: App) {
   heading = "{app.speed} km/h ─ {title(app.is_paused, app.smearing)}"
   ui.panel(heading, width: :fill, height: :fill, () => ui.with_size((columns, rows) => {
+    // While a resize is being laid out, this runs with sizes that are never shown. Fitting the
+    // glass to one of those would call off a bet, so it waits for a tick.
     if ui.every("tick", beat(columns * rows)) {
       app.fit(columns, rows)
       app.tick()

@@ -424,3 +424,13 @@ test "a resize behind the help card or the trees calls the bet off too" {
   ride.wait(tick)
   expect ride.news() == called_off
 }
+
+test "a tick that's due with a resize doesn't see a half-finished layout" {
+  var ride = Ride.new()
+  ride.press("\t\r")
+  for columns in [52, 80] {
+    ride.session.resize((columns, 24))
+    ride.wait(2 * tick)
+    expect ride.news().starts_with("First off the glass wins.")
+  }
+}

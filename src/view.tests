@@ -1,6 +1,7 @@
 import extra/tui { Frame }
 import ./drop { Mark }
 import ./glass { Spot }
+import ./race { Score }
 
 // The program on a screen with no terminal.
 type Ride { app: App, session: ui.Session }
@@ -433,4 +434,28 @@ test "a tick that's due with a resize doesn't see a half-finished layout" {
     ride.wait(2 * tick)
     expect ride.news().starts_with("First off the glass wins.")
   }
+}
+
+test "the ride waits behind the help card, and the bet is still on after it" {
+  var ride = Ride.new()
+  ride.press("\t\r?")
+  (glass, frame) = (copy ride.app.glass, ride.frame().runs())
+  ride.wait(25s)
+  expect ride.app.score == Score {}
+  expect ride.app.glass == glass and ride.frame().runs() == frame
+
+  ride.press("\x1b")
+  ride.wait(tick)
+  expect ride.app.glass.ledger.fallen > glass.ledger.fallen
+  expect ride.news().starts_with("First off the glass wins.")
+}
+
+test "closing the help card leaves a paused ride paused" {
+  var ride = Ride.new()
+  ride.press("p")
+  before = ride.screen()
+  ride.press("?")
+  ride.press(each("\x1b", "?"))
+  ride.wait(1s)
+  expect ride.screen() == before and before.contains("Paused")
 }

@@ -60,6 +60,11 @@ pub fn App.fit(edit self, columns: Size, rows: Size) {
     @race?.outcome == :called_off
   }
 
+  // Not even the first beads fall behind the help card or the trees.
+  claim if old @is_help_open or old @open_tree is not none {
+    identical(@glass.drops, old @glass.drops)
+  }
+
   is_resized = columns != @glass.columns or rows != @glass.rows
   if is_resized and edit @race is some(current) { current.call_off() }
 
@@ -75,7 +80,11 @@ pub fn App.fit(edit self, columns: Size, rows: Size) {
 pub fn App.tick(edit self) {
   // **The only wind is the car's own.**
   claim before Glass.slide(_, _, _, speed) { speed == old @speed }
-  claim if old @is_paused { identical(self, old self) }
+
+  // **The ride stands still while it's paused, or behind the help card or the trees.**
+  claim if old @is_paused or old @is_help_open or old @open_tree is not none {
+    identical(self, old self)
+  }
 
   if @is_paused { return }
 

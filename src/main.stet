@@ -13,6 +13,10 @@ import ./view
 // Drops slide only in a tick of the ride, which gives them the car's own speed.
 claim never uses Glass.slide except [App.tick]
 
+// Nor does anything else bring rain or dry a trail, so those wait whenever the ride does.
+claim never uses Glass.catch_rain except [App.tick, App.fit]
+claim never uses Glass.dry except [App.tick]
+
 // Only a bet moves a mark from one drop to another.
 claim never uses Glass.pick except [App.bet]
 

@@ -1,8 +1,7 @@
 # Notes
 
 ## Open questions
-- Should the rain wait behind the help card, as it does behind the trees? Here it goes on, so a race
-  can end unseen, and `p` does nothing until the card is closed.
+None.
 
 ## Rules that must always hold
 1. A drop moves only when gravity and wind overcome the grip of the glass beneath it.
@@ -11,6 +10,7 @@
 4. My favorite stays marked through every merger, and no other drop takes its mark.
 5. A finisher's tree has every drop that it absorbed, and its numbers add up.
 6. Resizing the terminal never wins, loses or stalls a bet.
+7. The ride stands still while the help card or the trees are open.
 
 ## Other rules
 - Of two drops that touch, the larger keeps its place and its number. On a tie, the one that was
@@ -30,7 +30,8 @@
 - The glass takes the screen's size at the next tick, or once the trees are closed. A resize that's
   undone by then, or that leaves the glass the same size, calls off nothing.
 - The latest 500 finishers' trees are kept, and your last favorite's is always among them.
-- The rain waits while the trees are open. While it's paused, you can still smear and bet.
+- Closing the help card or the trees leaves the ride paused or running, as it was. While it's paused,
+  you can still smear and bet.
 - The glass is as large as the screen allows, and no key changes its size. When the screen shrinks,
   whatever is beyond the edge stays there, out of sight, and no rain falls on it. A drop there
   neither slides nor merges, though trails there still dry. Growing the screen back merges nothing,

@@ -51,6 +51,9 @@ spec fn is_on(bet: Race?) -> Bool { bet is some(current) and current.outcome is 
 // The glass has no size until `fit` gives it one.
 pub fn App.new(seed: u32) -> App { App { glass: Glass.new(0, 0, seed), rng: random.new(seed) } }
 
+// Whether the help card or a tree is in front of the glass. The ride waits for both.
+fn App.is_covered(self) -> Bool { @is_help_open or @open_tree is not none }
+
 // Makes the glass as large as its room on the screen. A new size moves the finish line and can hide
 // a drop, so it calls off a bet that's on.
 pub fn App.fit(edit self, columns: Size, rows: Size) {
@@ -69,7 +72,7 @@ pub fn App.fit(edit self, columns: Size, rows: Size) {
   if is_resized and edit @race is some(current) { current.call_off() }
 
   @glass.resize(columns, rows)
-  if @glass.ledger.fallen == 0 {
+  if @glass.ledger.fallen == 0 and not @is_covered() {
     weather.head_start(edit @glass, edit @rng)
     @finger = Spot { column: columns / 2, row: rows / 4 }
   }
@@ -86,7 +89,7 @@ pub fn App.tick(edit self) {
     identical(self, old self)
   }
 
-  if @is_paused { return }
+  if @is_paused or @is_covered() { return }
 
   @meters_driven += F64(@speed) / 3.6 / F64(weather.ticks_per_second)
   finishers = weather.tick(edit @glass, edit @rng, @speed)

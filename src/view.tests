@@ -269,12 +269,15 @@ test "q quits from the ride, the help card and the trees" {
 
 test "closing the help card on a narrow screen doesn't strand your drop" {
   var ride = Ride.new(60, 20, seed: 2)
-  rows = ride.app.glass.rows
-  ride.press("\t\r?")
-  while ride.app.glass.find(:favorite) is some(spot) and spot.row < rows { ride.wait(tick) }
+  last_row = ride.app.glass.rows - 1
+  ride.press("\t\r")
+  while ride.app.glass.find(:favorite) is some(spot) and spot.row < last_row { ride.wait(tick) }
+  ride.press("?")
+  ride.wait(2s)
+  expect ride.app.glass.find(:favorite)?.row == last_row
   ride.press("\x1b")
   ride.wait(2s)
-  expect ride.app.glass.find(:favorite) is none
+  expect ride.app.glass.find(:favorite) is none and ride.bets_counted() == 1
 }
 
 type Extent = Int where 0 <= it <= 90

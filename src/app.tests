@@ -1,4 +1,6 @@
+import extra/tui { Color, Frame }
 import ./drop { Drop, Volume }
+import ./picture
 
 fn at(column: Int, row: Int) -> Spot { Spot { column, row } }
 
@@ -112,6 +114,31 @@ test "the race's path is where your favorite has been" {
   }
 
   expect visited.size >= 7 and app.race?.path == visited
+}
+
+fn ink_at(app: App, spot: Spot) -> Color {
+  var frame = Frame.new((app.glass.columns, app.glass.rows))
+  picture.draw(edit frame, app)
+  inks = frame.runs()[spot.row].flat_map(run => run.text.char_list().map(_ => run.style.color))
+  inks[spot.column]
+}
+
+fn is_gold(color: Color) -> Bool {
+  color is :rgb(red, green, blue)
+    and red >= green
+    and 5 * Int(green) > 4 * Int(red)
+    and Int(green) > Int(blue) + 30
+}
+
+test "a track is gold from where you picked the drop, even if it slides at once" {
+  is_picked = each(true, false)
+  var app = ride_with(0, [(20, 0, 4000)])
+  app.finger = at(20, 0)
+  if is_picked { app.bet() }
+  app.move_finger(10, 0)
+  app.tick()
+  expect app.glass.films.keys() == [at(20, 0)]
+  expect is_gold(ink_at(app, at(20, 0))) == is_picked
 }
 
 test "Tab skips a drop that the wind is already moving" {

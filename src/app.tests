@@ -141,6 +141,20 @@ test "a track is gold from where you picked the drop, even if it slides at once"
   expect is_gold(ink_at(app, at(20, 0))) == is_picked
 }
 
+type Shift = Int where -2 <= it <= 2
+
+test "every trail that your drop leaves is on its path" (seed: u32, shift: Shift, extra: u8) {
+  // The lower drop can only slide away from yours. If they merge, it's before that one moves.
+  var app = ride_with(0, [(20, 0, 3900 + extra), (20 + shift, 2, 4000)])
+  app.rng = random.new(seed)
+  app.finger = at(20, 0)
+  app.bet()
+  app.tick()
+  has_merged = app.glass.find(:favorite) == app.glass.find(:rival)
+  path = copy app.race?.path else panic("no bet")
+  for spot, _ in app.glass.films { expect path.has(spot) == (spot.row == 0 or has_merged) }
+}
+
 test "Tab skips a drop that the wind is already moving" {
   (speed, column) = each((0, 10), (120, 20))
   var app = ride_with(speed, [(10, 0, 70), (20, 0, 5)])

@@ -29,6 +29,7 @@ None.
   and yours still gets its starred tree. A decided bet keeps its result and its line.
 - The glass takes the screen's size at the next tick, or once the trees are closed. A resize that's
   undone by then, or that leaves the glass the same size, calls off nothing.
+- Your drop's track is gold from where you picked it, until your next bet.
 - The latest 500 finishers' trees are kept, and your last favorite's is always among them.
 - Closing the help card or the trees leaves the ride paused or running, as it was. While it's paused,
   you can still smear and bet.

@@ -93,7 +93,7 @@ pub fn App.tick(edit self) {
 
   @meters_driven += F64(@speed) / 3.6 / F64(weather.ticks_per_second)
   finishers = weather.tick(edit @glass, edit @rng, @speed)
-  if edit @race is some(current) { current.follow(@glass, finishers, edit @score) }
+  if edit @race is some(current) { current.follow(finishers, edit @score) }
   spec finished = finishers
   for index, drop in take finishers {
     invariant @finishers.water.volume

@@ -104,16 +104,18 @@ test "a drop that's out of sight can't swallow yours at the finish line" {
   expect app.score == Score { won: 1 } and app.glass.drops[at(20, 7)].volume == 900
 }
 
-test "the race's path is where your favorite has been" {
+test "the path is where your favorite has been since the last bet" {
   var app = ride_with(0, [(5, 0, 400), (17, 0, 400)]), visited = Set<Spot>()
   app.bet()
-  app.tick()
   while app.glass.find(:favorite) is some(spot) {
     visited.add(spot)
     app.tick()
   }
 
-  expect visited.size >= 7 and app.race?.path == visited
+  expect visited.size >= 7 and app.glass.path == visited
+
+  app.bet()
+  expect app.glass.path.keys() == [app.glass.find(:favorite) else panic("no bet")]
 }
 
 fn ink_at(app: App, spot: Spot) -> Color {
@@ -151,8 +153,18 @@ test "every trail that your drop leaves is on its path" (seed: u32, shift: Shift
   app.bet()
   app.tick()
   has_merged = app.glass.find(:favorite) == app.glass.find(:rival)
-  path = copy app.race?.path else panic("no bet")
-  for spot, _ in app.glass.films { expect path.has(spot) == (spot.row == 0 or has_merged) }
+  for spot, _ in app.glass.films {
+    expect app.glass.path.has(spot) == (spot.row == 0 or has_merged)
+  }
+}
+
+test "a drop that swallows yours and slides on in the same tick leaves a gold trail" {
+  var app = ride_with(0, [(20, 0, 3900), (20, 2, 4000)])
+  app.rng = random.new(8302454)
+  app.finger = at(20, 0)
+  app.bet()
+  app.tick()
+  expect app.glass.find(:favorite)?.row == 3 and is_gold(ink_at(app, at(20, 2)))
 }
 
 test "Tab skips a drop that the wind is already moving" {

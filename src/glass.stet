@@ -36,6 +36,8 @@ pub type Glass {
   pub readonly drops: Map<Spot, Drop> = Map(),
   pub readonly films: Map<Spot, Film> = Map(),
   pub readonly coatings: Map<Spot, Coating> = Map(),
+  // Where your favorite has been since it was picked. It can move more than once in a tick.
+  pub readonly path: Set<Spot> = Set(),
   pub readonly ledger: Ledger = Ledger {},
   grime_seed: Int,
   raindrop_count: Int = 0,
@@ -52,6 +54,10 @@ pub type Glass {
 
   // **A mark never passes to a stranger.** Every raindrop that was in the marked drop still is.
   claim every method except [slide, pick] { marks_follow(old @drops, none, @drops, none) }
+
+  // **Your favorite's path has every spot where it has lain,** and no other.
+  claim is_on_path(@drops, @path)
+  claim every method except [pick] { extends_path(old @path, @drops, @path) }
 
   // **Nothing but rain, a slide or a pick changes any drop,** and those say just how.
   claim every method except [catch_rain, slide, pick] { identical(@drops, old @drops) }
@@ -126,6 +132,20 @@ spec fn marks_follow(
 ) -> Bool {
   every mark: Mark, number: Int {
     marked_copies(before, arrival, mark, number) <= marked_copies(after, finisher, mark, number)
+  }
+}
+
+spec fn is_on_path(drops: Map<Spot, Drop>, path: Set<Spot>) -> Bool {
+  opaque
+  every spot, drop in drops {
+    if drop.has(:favorite) { path.has(spot) }
+  }
+}
+
+spec fn extends_path(before: Set<Spot>, drops: Map<Spot, Drop>, after: Set<Spot>) -> Bool {
+  opaque
+  every spot: Spot {
+    after.has(spot) == (before.has(spot) or (drops.has(spot) and drops[spot].has(:favorite)))
   }
 }
 
@@ -219,7 +239,7 @@ pub fn Glass.catch_rain(edit self, spot: Spot, volume: Volume) {
   area = @area()
   @raindrop_count += 1
   @ledger.fallen += volume
-  _ = settle(edit @drops, area, spot, Drop.new(@raindrop_count, volume))
+  _ = settle(edit @drops, edit @path, area, spot, Drop.new(@raindrop_count, volume))
 }
 
 // Moves the drop at this spot by one cell, if it's loose. If that takes it off the glass, it has
@@ -288,11 +308,14 @@ pub fn Glass.slide(edit self, spot: Spot, heading: Heading, speed: Speed) -> Dro
   drop.leave_trail(trail)
   if dampness + trail > 0 { @films[spot] = Film { volume: dampness + trail, heading } }
 
+  prove is_on_path(@drops, @path)
   if area.contains(next) {
-    _ = settle(edit @drops, area, next, drop)
+    _ = settle(edit @drops, edit @path, area, next, drop)
+    prove extends_path(old @path, @drops, @path)
     return none
   }
 
+  prove extends_path(old @path, @drops, @path)
   @ledger.run_off += drop.volume
   drop
 }
@@ -330,13 +353,24 @@ pub fn Glass.smear(edit self, spot: Spot, coating: Coating) {
 pub fn Glass.pick(edit self, mark: Mark, spot: Spot?) {
   claim every place, drop in @drops { drop.has(mark) == (spot == place) }
 
+  // A new favorite starts a new path, from where it lies.
+  claim if mark is :favorite {
+    every place: Spot { @path.has(place) == (spot == place and @drops.has(place)) }
+  } else {
+    identical(@path, old @path)
+  }
+
   // Nothing else about any drop changes.
   claim every place: Spot { @drops.has(place) == (old @drops).has(place) }
   claim every place, drop in @drops { same_but_for(mark, drop, (old @drops)[place]) }
 
   if @find(mark) is some(former) { @drops[former].set_mark(mark, false) }
   prove marked(@drops, mark) == 0
-  if spot is some(place) and edit @drops.get(place) is some(drop) { drop.set_mark(mark, true) }
+  if mark is :favorite { @path = Set() }
+  if spot is some(place) and edit @drops.get(place) is some(drop) {
+    drop.set_mark(mark, true)
+    if mark is :favorite { @path.add(place) }
+  }
 }
 
 // Returns where the drop with this mark is.
@@ -359,6 +393,7 @@ pub fn Glass.find(self, mark: Mark) -> Spot? {
 // Drops outside the area take no part. The result is only for the claims.
 fn settle(
   edit drops: Map<Spot, Drop>,
+  edit path: Set<Spot>,
   area: Area,
   spot: Spot,
   take arrival: Drop,
@@ -366,12 +401,18 @@ fn settle(
   proved require area.contains(spot)
   proved require marked_with(drops, arrival, :favorite) <= 1
   proved require marked_with(drops, arrival, :rival) <= 1
+  proved require is_on_path(drops, path)
 
+  claim is_on_path(drops, path) and extends_path(old path, drops, path)
   claim keeps_marks(old drops, old arrival, drops, none)
   claim marks_follow(old drops, old arrival, drops, none)
   claim water_in(drops) == water_in(old drops) + (old arrival).volume
   claim only_moved((old arrival).number, old drops, drops)
   claim settled(area, old drops, none, bead_at(spot, old arrival), result, drops)
+  claim every at: Spot {
+    area.contains(at) or identical(drops.get(at), (old drops).get(at))
+  }
+
   claim every number: Int {
     copies_in(drops, number) == copies_in(old drops, number) + copies(old arrival, number)
   }
@@ -412,6 +453,7 @@ fn settle(
     merged.absorb(other)
   }
 
+  if merged.has(:favorite) { path.add(place) }
   drops[place] = merged
   proof_only(Merger { joined })
 }

@@ -37,7 +37,7 @@ fn cell_at(app: App, spot: Spot, lighting: Lighting) -> Cell {
   var cell = Cell { glyph: " ", ink: lighting.outside, paper: lighting.outside }
   cell = with_coating(cell, app.glass.coating_at(spot))
   if app.glass.films.get(spot) is some(film) {
-    is_favorites = app.race is some(race) and race.path.has(spot)
+    is_favorites = app.glass.path.has(spot)
     cell = with_film(cell.paper, film, if is_favorites { mark_look(:favorite).1 } else { water })
   }
 

@@ -75,7 +75,6 @@ fn is_by_finger(app: App, spot: Spot) -> Bool {
 
 test "drops and tracks take the color of the light, but the marks and your track keep their own" {
   var app = rainy_ride(1)
-  path = copy app.race?.path else panic("no bet")
   (red, blue) = (rgb(255, 0, 0), rgb(0, 0, 255))
   for spot in app.glass.drops.keys() + app.glass.films.keys() {
     if is_by_finger(app, spot) { continue }
@@ -83,7 +82,7 @@ test "drops and tracks take the color of the light, but the marks and your track
     keeps_its_color = if app.glass.drops.get(spot) is some(drop) {
       drop.has(:favorite) or drop.has(:rival)
     } else {
-      path.has(spot)
+      app.glass.path.has(spot)
     }
 
     (reddened, blued) = (ink_under(red, app, spot), ink_under(blue, app, spot))

@@ -19,8 +19,6 @@ pub fn Score.add(edit self, outcome: Outcome) {
 pub type Race {
   // The number of the bead that you picked, which another may since have swallowed.
   pub readonly picked: Int,
-  // Where your favorite has been.
-  pub readonly path: Set<Spot> = Set(),
   pub readonly outcome: Outcome? = none,
 }
 
@@ -49,7 +47,7 @@ pub fn start(edit glass: Glass, finger: Spot) -> Race? {
 }
 
 // Follows a tick. The first result goes on the score, and stands.
-pub fn Race.follow(edit self, glass: Glass, finishers: [Drop], edit score: Score) {
+pub fn Race.follow(edit self, finishers: [Drop], edit score: Score) {
   claim if old @outcome is not none { @outcome == old @outcome and score == old score }
 
   // **The first marked drop off the glass wins,** and that counts once.
@@ -67,7 +65,6 @@ pub fn Race.follow(edit self, glass: Glass, finishers: [Drop], edit score: Score
     }
   }
 
-  if glass.find(:favorite) is some(spot) { @path.add(spot) }
   if @outcome is not none { return }
 
   @outcome =

@@ -17,7 +17,7 @@ fn finisher(marks: [Mark]) -> Drop {
 // Returns the score after these ticks' finishers.
 fn score_after(ticks: [List<Drop>]) -> Score {
   var race = Race { picked: 1 }, score = Score {}
-  for finishers in ticks { race.follow(glass_with([]), finishers, edit score) }
+  for finishers in ticks { race.follow(finishers, edit score) }
   score
 }
 

@@ -11,6 +11,7 @@ None.
 5. A finisher's tree has every drop that it absorbed, and its numbers add up.
 6. Resizing the terminal never wins, loses or stalls a bet.
 7. The ride stands still while the help card or the trees are open.
+8. A marked drop's finish decides a bet that's still on, however many other drops finish with it.
 
 ## Other rules
 - Of two drops that touch, the larger keeps its place and its number. On a tie, the one that was

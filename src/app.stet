@@ -89,6 +89,20 @@ pub fn App.tick(edit self) {
     identical(self, old self)
   }
 
+  // **A marked drop that leaves the glass decides a bet that's on,** whatever else finishes.
+  claim if is_on(old @race) {
+    yours = marked(@glass.drops, :favorite) < marked(old @glass.drops, :favorite)
+    hers = marked(@glass.drops, :rival) < marked(old @glass.drops, :rival)
+    was = old @score
+    match @race?.outcome {
+      none => is_on(@race) and not yours and not hers and @score == was
+      some(:won) => yours and not hers and @score == Score { ..was, won: was.won + 1 }
+      some(:lost) => hers and not yours and @score == Score { ..was, lost: was.lost + 1 }
+      some(:tied) => yours and hers and @score == Score { ..was, tied: was.tied + 1 }
+      some(:called_off) => false
+    }
+  }
+
   if @is_paused or @is_covered() { return }
 
   @meters_driven += F64(@speed) / 3.6 / F64(weather.ticks_per_second)

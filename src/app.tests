@@ -1,5 +1,5 @@
 import extra/tui { Color, Frame }
-import ./drop { Drop, Volume }
+import ./drop { Drop, Mark, Volume }
 import ./picture
 
 fn at(column: Int, row: Int) -> Spot { Spot { column, row } }
@@ -58,6 +58,29 @@ test "every drop that finishes in a tick gets its tree, in order" {
   expect app.finishers.kept.map(finisher => finisher.drop.value) == finished
   expect app.finishers.kept.map(finisher => finisher.place) == [1, 2, 3, 4, 5, 6, 7, 8]
   expect app.finishers.kept.filter_map(finisher => finisher.picked) == [4]
+}
+
+test "a marked drop decides the bet in the tick that it finishes, however many finish with it" {
+  var scores = Set<(Int, Int, Int)>()
+  for lane in 0..8 {
+    var app = ride_with(0, List.filled_by(8, each => (5 * each, 7, 4000)))
+    app.finger = at(5 * lane, 7)
+    app.bet()
+    while Mark.all.all(mark => app.glass.find(mark) is not none) {
+      expect app.score == Score {}
+      app.tick()
+    }
+
+    expect app.score == match (app.glass.find(:favorite), app.glass.find(:rival)) {
+      (none, none) => Score { tied: 1 }
+      (none, some(_)) => Score { won: 1 }
+      (some(_), _) => Score { lost: 1 }
+    }
+
+    scores.add((app.score.won, app.score.lost, app.score.tied))
+  }
+
+  expect scores.size == 3
 }
 
 test "a new bet calls off an undecided one, and the old favorite's finish counts for nothing" {

@@ -39,6 +39,7 @@ None.
   neither slides nor merges, though trails there still dry. Growing the screen back merges nothing,
   even if two drops then touch.
 - While it's paused and your finger is smearing, the title says both, and the key that stops each.
+  On a narrow screen it leaves out the speed to do so.
 - Before the first finisher, `t` says that no drop has finished, until the next key or a finish.
 - When the sidebar is short of rows, both runners get them first, then Water, then Finishers.
 - With 256 colors, wax is amber, soap is green, and the middle of a light has the light's own hue.

@@ -36,8 +36,9 @@ fn tree_screen(edit app: App, at: Size) {
 
 fn ride_screen(edit app: App) {
   ui.with_size((columns, _) => ui.row(height: :fill, () => {
-    window(edit app)
-    if columns >= min_window_width + sidebar.width { sidebar.show(app) }
+    has_sidebar = columns >= min_window_width + sidebar.width
+    window(edit app, if has_sidebar { columns - sidebar.width } else { columns })
+    if has_sidebar { sidebar.show(app) }
   }))
 
   ui.label(sidebar.headline(app))
@@ -103,16 +104,29 @@ table title(is_paused: Bool, smearing: Coating?) -> Str {
   false | some(:wax)  => "Smearing wax (w to stop)"
   false | some(:soap) => "Smearing soap (s to stop)"
   false | some(:bare) => "Wiping (e to stop)"
-  true  | _           => "Paused (p to go on)"
+  true  | none        => "Paused (p to go on)"
+  true  | some(:wax)  => "Paused (p), smearing wax (w to stop)"
+  true  | some(:soap) => "Paused (p), smearing soap (s to stop)"
+  true  | some(:bare) => "Paused (p), wiping (e to stop)"
+}
+
+// A panel's corners, and the spaces around its title.
+const title_margin = 4
+
+// The speed makes way if it would cut off a title that has two keys to name.
+fn heading(app: App, width: Int) -> Text {
+  words = title(app.is_paused, app.smearing)
+  with_speed = "{app.speed} km/h ─ {words}"
+  is_too_long = with_speed.char_count() + title_margin > width
+  if is_too_long and app.is_paused and app.smearing is not none { words } else { with_speed }
 }
 
 // A huge screen runs in slow motion. If ticks came faster than they're drawn, keys would be kept
 // waiting.
 fn beat(cell_count: Int) -> Duration { max(tick, 2us * cell_count) }
 
-fn window(edit app: App) {
-  heading = "{app.speed} km/h ─ {title(app.is_paused, app.smearing)}"
-  ui.panel(heading, width: :fill, height: :fill, () => ui.with_size((columns, rows) => {
+fn window(edit app: App, width: Int) {
+  ui.panel(heading(app, width), width: :fill, height: :fill, () => ui.with_size((columns, rows) => {
     // While a resize is being laid out, this runs with sizes that are never shown. Fitting the
     // glass to one of those would call off a bet, so it waits for a tick.
     if ui.every("tick", beat(columns * rows)) {

@@ -125,6 +125,21 @@ test "the title says what the finger is smearing" {
   }
 }
 
+test "while it's paused, the title still says what the finger is smearing, and names both keys" {
+  columns = each(41, 69, 70, 79, 80, 120)
+  var ride = Ride.new(columns, 24)
+  ride.press("p" + "+".repeat(8))
+  for (key, words) in [("w", "smearing wax"), ("s", "smearing soap"), ("e", "wiping")] {
+    ride.press(key)
+    top = ride.screen().lines()[0]
+    expect top.contains("Paused (p), {words} ({key} to stop)")
+    if columns >= 80 { expect top.contains("120 km/h") }
+  }
+
+  ride.press("e")
+  expect ride.screen().contains("120 km/h ─ Paused (p to go on)")
+}
+
 test "you can smear and bet while it's paused" {
   var ride = Ride.new()
   ride.press("pwf")

@@ -9,14 +9,25 @@ import ./trees
 
 pub const width = 28
 
-pub fn show(app: App) {
+// The panels' heights, with their borders. One that can't show a single row is left out.
+const runners_height = 6
+const water_height = 7
+const min_panel_height = 3
+
+// When rows are short, the runners get them first, then the water, and then the finishers.
+pub fn show(app: App, rows: Size) {
   ui.column(width: :fixed(width), () => {
     ui.panel("You {app.score.won}, sis {app.score.lost}, tied {app.score.tied}", () => {
       for mark in Mark.all { runner(app, mark) }
     })
 
-    featured_tree(app)
-    ui.panel("Water", () => ledger(app))
+    rows_left = rows - runners_height
+    if rows_left >= min_panel_height + water_height {
+      featured_tree(app)
+      ui.panel("Water", () => ledger(app))
+    } else if rows_left >= min_panel_height {
+      ui.panel("Water", height: :fixed(rows_left), () => ledger(app))
+    }
   })
 }
 

@@ -7,9 +7,9 @@ fn ride(seed: u32, columns: Size, rows: Size) -> App {
 }
 
 // The sidebar's rows, without their borders and padding.
-fn rows_of(app: App) -> List<Text> {
-  var session = ui.Session.new((width, 24))
-  frame = session.render((edit provider) => with ui.View = edit provider { show(app) })
+fn rows_of(app: App, height: Size = 24) -> List<Text> {
+  var session = ui.Session.new((width, height))
+  frame = session.render((edit provider) => with ui.View = edit provider { show(app, height) })
   frame.text().lines().map(line => line.trim_prefix("│").trim_suffix("│").words().list().join(" "))
 }
 
@@ -77,6 +77,21 @@ test "a runner is not picked, out of sight or off the glass" {
   app.fit(30, 12)
   while app.glass.find(:favorite) is not none { app.tick() }
   expect rows_of(app)[1..3] == ["★ Yours", "off the glass"]
+}
+
+test "when rows are short, the runners get them first, then Water, then Finishers" {
+  var app = ride(1, 30, 12)
+  app.bet()
+  finisher_count = each(0, 1)
+  while app.finishers.kept.size < finisher_count { app.tick() }
+  whole = rows_of(app)
+  (runners, water) = (whole[1..5], whole[18..23])
+  for height in 6..24 {
+    rows = rows_of(app, height)
+    expect rows[1..5] == runners
+    expect rows.filter(row => water.has(row)) == water.first_items(max(height - 8, 0))
+    expect rows.any(row => row.contains("Finisher")) == (height >= 16)
+  }
 }
 
 table news(is_yours_off: Bool, is_hers_off: Bool) -> Str {

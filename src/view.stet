@@ -35,10 +35,10 @@ fn tree_screen(edit app: App, at: Size) {
 }
 
 fn ride_screen(edit app: App) {
-  ui.with_size((columns, _) => ui.row(height: :fill, () => {
+  ui.with_size((columns, rows) => ui.row(height: :fill, () => {
     has_sidebar = columns >= min_window_width + sidebar.width
     window(edit app, if has_sidebar { columns - sidebar.width } else { columns })
-    if has_sidebar { sidebar.show(app) }
+    if has_sidebar { sidebar.show(app, rows) }
   }))
 
   ui.label(sidebar.headline(app))

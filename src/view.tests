@@ -152,6 +152,15 @@ test "the sidebar needs 70 columns" {
   expect ride.screen().contains("Water") == (columns == 70)
 }
 
+test "a short screen has both rows for each runner" {
+  var ride = Ride.new(80, 14)
+  ride.press("\t\r")
+  rows = ride.screen().lines()
+  expect rows[1].contains("★ Yours #") and rows[2].contains(" pull ")
+  expect rows[3].contains("◆ Hers #") and rows[4].contains(" pull ")
+  expect rows[6].contains("Water") and not ride.screen().contains("Finisher")
+}
+
 test "the finger and its smear stay on the glass" {
   var ride = Ride.new()
   ride.press("h".repeat(50) + "k".repeat(50) + "w")

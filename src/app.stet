@@ -21,6 +21,8 @@ pub type App {
   pub readonly finishers: Finishers = Finishers.new(),
   // The position in `finishers.kept` of the tree that fills the screen, if one does.
   pub readonly open_tree: Size? = none,
+  // Whether to say so if there's no tree to open.
+  pub has_asked_for_trees: Bool = false,
   pub is_help_open: Bool = false,
   // Whether the terminal has enough colors for the dim scenery behind the glass.
   pub has_backdrop: Bool = true,
@@ -139,7 +141,10 @@ pub fn App.featured_tree(self) -> Size? {
   Size.of(@finishers.kept.size - 1)
 }
 
-pub fn App.open_trees(edit self) { @open_tree = @featured_tree() }
+pub fn App.open_trees(edit self) {
+  @has_asked_for_trees = true
+  @open_tree = @featured_tree()
+}
 
 pub fn App.close_trees(edit self) { @open_tree = none }
 

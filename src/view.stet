@@ -1,6 +1,6 @@
 // What the screen shows, and what each key does.
 import extra/term_ui as ui
-import extra/tui { Key }
+import extra/tui { Key, Style }
 import ./app { App }
 import ./forces { Coating }
 import ./help
@@ -58,7 +58,22 @@ fn ride_screen(edit app: App) {
 
   // The glass has the room that's left. If this wrapped, a dialog's shorter list of keys would move
   // the finish line.
-  ui.column(height: :fixed(1), () => ui.key_help())
+  ui.row(height: :fixed(1), gap: 2, () => {
+    no_trees_notice(edit app)
+    ui.key_help()
+  })
+}
+
+// This goes beside the list of keys, since the line under the window is the bet's.
+fn no_trees_notice(edit app: App) {
+  if not app.has_asked_for_trees or not app.finishers.kept.is_empty() { return }
+
+  notice = "No drop has finished yet."
+  ui.label(notice, style: Style { bold: true }, width: :fixed(notice.size))
+  ui.intercept_keys(_ => {
+    app.has_asked_for_trees = false
+    false  // The key still does its own job.
+  })
 }
 
 fn help_dialog(edit app: App) {

@@ -263,6 +263,38 @@ test "the arrows go through the finishers and scroll a tree, while the rain wait
   expect ride.app.glass.ledger.fallen > fallen
 }
 
+const no_trees = "No drop has finished yet."
+
+test "before the first finisher, t says that there's none, until the next key" {
+  var ride = Ride.new(each(26, 60, 80), 24)
+  ride.press("pw")
+  before = ride.screen()
+  expect not before.contains(no_trees)
+  for _ in 0..2 {
+    ride.press("t")
+    ride.wait(5s)
+    rows = ride.screen().lines()
+    expect rows[23].starts_with(no_trees)
+      and rows[..23].join("\n") == before.lines()[..23].join("\n")
+  }
+
+  ride.press("w")
+  expect not ride.screen().contains(no_trees) and ride.app.smearing is none
+}
+
+test "t's notice leaves the bet's line and the first keys, and goes when a drop finishes" {
+  var ride = Ride.new()
+  ride.press("\t\r")
+  ride.resize(80, 25)
+  ride.press("t")
+  while ride.app.finishers.kept.is_empty() {
+    expect ride.screen().contains("{no_trees}  ? all keys  q quit") and ride.news() == called_off
+    ride.wait(tick)
+  }
+
+  expect not ride.screen().contains(no_trees) and ride.app.open_tree is none
+}
+
 test "? explains the keys, and Esc goes back" {
   var ride = Ride.new()
   expect ride.screen().contains("? all keys  q quit")

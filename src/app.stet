@@ -1,4 +1,5 @@
 // The state of the ride, and what the player can do to it. This knows nothing about the screen.
+import colors { ColorSupport }
 import random { Rng }
 import ./finishers { Finishers }
 import ./forces { Coating, Speed }
@@ -24,8 +25,8 @@ pub type App {
   // Whether to say so if there's no tree to open.
   pub has_asked_for_trees: Bool = false,
   pub is_help_open: Bool = false,
-  // Whether the terminal has enough colors for the dim scenery behind the glass.
-  pub has_backdrop: Bool = true,
+  // The colors that the terminal can show.
+  pub palette: ColorSupport = :true_color,
   rng: Rng,
 }
   // **Every finisher gets a tree.** No drop is empty, so one that was left out would show here.

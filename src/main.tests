@@ -68,3 +68,10 @@ test "the scenery is drawn behind the glass only if the terminal has the colors 
   expect [41, 42, 43, 44, 45, 46, 47, 100].all(code => not drawn.contains(";{code}m"))
   expect drawn.contains(";48;5;") == has_colors
 }
+
+test "a terminal with 256 colors gets amber wax" {
+  run_as_written()
+  Env.vars["TERM"] = "xterm-256color"
+  Stdin.after(100ms, "w")
+  expect opening("7").contains(";38;5;214;48;5;94m=")
+}

@@ -13,6 +13,8 @@ data Cell { glyph: Str, ink: Tint, paper: Tint }
 pub fn draw(edit frame: Frame, app: App) {
   if frame.rows == 0 { return }
 
+  // The scenery is too dim for fewer colors than these.
+  has_backdrop = app.palette is :ansi256 | :true_color
   cell_height = 1.0 / F64(frame.rows)
   cell_width = cell_height / 2.0
   lights = scenery.lights(app.meters_driven, F64(frame.columns) * cell_width)
@@ -25,7 +27,7 @@ pub fn draw(edit frame: Frame, app: App) {
 
       // A blank has no ink, so that a run of blanks needs no change of style.
       color = if cell.glyph == " " { tui.Color.usual } else { cell.ink.color() }
-      background = if app.has_backdrop { cell.paper.color() } else { :black }
+      background = if has_backdrop { cell.paper.color() } else { :black }
       frame.put(column, row, cell.glyph, Style { color, background })
     }
   }
@@ -35,14 +37,18 @@ pub fn draw(edit frame: Frame, app: App) {
 fn cell_at(app: App, spot: Spot, lighting: Lighting) -> Cell {
   water = lighting.water
   var cell = Cell { glyph: " ", ink: lighting.outside, paper: lighting.outside }
-  cell = with_coating(cell, app.glass.coating_at(spot))
+  coating = app.glass.coating_at(spot)
+  cell = with_coating(cell, coating)
   if app.glass.films.get(spot) is some(film) {
     is_favorites = app.glass.path.has(spot)
     cell = with_film(cell.paper, film, if is_favorites { mark_look(:favorite).1 } else { water })
   }
 
-  drop = app.glass.drops.get(spot) else return with_finger(cell, app, spot)
-  with_mark(with_finger(with_drop(cell.paper, drop.volume, water), app, spot), drop)
+  drop = app.glass.drops.get(spot)
+  if drop is some(lying) { cell = with_drop(cell.paper, lying.volume, water) }
+  if app.palette is :ansi256 { cell = with_hue(cell, coating, lighting.shade) }
+  cell = with_finger(cell, app, spot)
+  if drop is some(lying) { with_mark(cell, lying) } else { cell }
 }
 
 pub table mark_look(mark: Mark) -> (Str, Tint) {
@@ -63,15 +69,35 @@ table coating_tint(coating: Coating) -> Tint {
   :soap => rgb(110, 235, 190)
 }
 
-fn with_coating(cell: Cell, coating: Coating) -> Cell {
-  glyph = match coating {
-    :bare => return cell
-    :wax => "="
-    :soap => "~"
-  }
+table coating_glyph(coating: Coating) -> Str? {
+  :bare => none
+  :wax  => "="
+  :soap => "~"
+}
 
+fn with_coating(cell: Cell, coating: Coating) -> Cell {
+  glyph = coating_glyph(coating) else return cell
   smear = coating_tint(coating)
   Cell { glyph, ink: cell.paper.mix(smear, 0.55), paper: cell.paper.mix(smear, 0.2) }
+}
+
+// For 256 colors, the ink of a smear's character and the dark shade behind it.
+table coating_hues(coating: Coating) -> (Tint, Tint)? {
+  :bare => none
+  :wax  => (rgb(255, 175, 0), rgb(120, 80, 0))
+  :soap => (rgb(95, 215, 135), rgb(0, 80, 0))
+}
+
+// Nearly all the dark ones of the 256 colors are gray, so a faint tint would lose its hue. This
+// puts a stronger shade behind the cell, and brightens the water there so that it still stands out.
+fn with_hue(cell: Cell, coating: Coating, light: Tint?) -> Cell {
+  hues = coating_hues(coating)
+  paper = hues?.1 else light else return cell
+  if hues is some((ink, _)) and coating_glyph(coating) == cell.glyph {
+    return Cell { ..cell, ink, paper }
+  }
+
+  Cell { ..cell, ink: cell.ink.plus(cell.ink, 0.7), paper }
 }
 
 // The finger is a pair of brackets, so that it doesn't hide what it points at.

@@ -122,3 +122,95 @@ test "a track fades as it dries" {
 
   expect inks[0] > inks[1] > inks[2] > 0.0
 }
+
+// The color that a terminal with 256 is sent for this tint.
+fn sent_as(tint: Tint) -> Tint {
+  escape = tui.format_runs([tui.Run { text: "x", style: Style { color: tint.color() } }], :ansi256)
+  number = escape.cut('m').0.cut_last(';').1?.to_int() else panic("no color in {escape}")
+  if number >= 232 {
+    gray = u8(8 + 10 * (number - 232))
+    return rgb(gray, gray, gray)
+  }
+
+  levels: [u8; 6] = [0, 95, 135, 175, 215, 255]
+  rgb(levels[(number - 16) / 36], levels[(number - 16) / 6 % 6], levels[(number - 16) % 6])
+}
+
+// Whether a tint isn't gray, and is within this many degrees of the other on the color wheel.
+fn has_hue(tint: Tint, other: Tint, degrees: F64) -> Bool {
+  (x, y) = (tint.red - (tint.green + tint.blue) / 2.0, 0.866 * (tint.green - tint.blue))
+  angle = (0.866 * (other.green - other.blue)).atan2(other.red - (other.green + other.blue) / 2.0)
+  x.hypot(y) > 30.0 and (y.atan2(x) - angle).cos() > degrees.to_radians().cos()
+}
+
+// The sky, the buildings and a light of each hue, from its middle to beyond its glow.
+fn every_lighting() -> List<Lighting> {
+  scenery.Hue.all.flat_map(hue => [0.0, 1.0].flat_map(roof => List.filled_by(32, step => {
+    light = scenery.Light { x: 0.0, y: 0.5, radius: 0.2, hue }
+    scenery.lighting_at(0.02 * F64(step), 0.5, roof, [light])
+  })))
+}
+
+test "with 256 colors, wax is amber and soap is green, under any light" {
+  (coating, wanted) = each((Coating.wax, rgb(255, 191, 0)), (Coating.soap, rgb(0, 255, 40)))
+  var app = App.new(1)
+  app.palette = :ansi256
+  app.fit(12, 4)
+  app.toggle_smearing(coating)
+  app.lift_finger()
+  smeared = app.glass.coatings.keys()
+  app.move_finger(12, 4)
+  expect smeared.any(spot => app.glass.drops.has(spot))
+    and smeared.any(spot => not app.glass.drops.has(spot))
+  for lighting in every_lighting() {
+    for spot in smeared {
+      cell = cell_at(app, spot, lighting)
+      expect has_hue(sent_as(cell.paper), wanted, 15.0) and sent_as(cell.ink) != sent_as(cell.paper)
+      expect app.glass.drops.has(spot) or has_hue(sent_as(cell.ink), wanted, 15.0)
+    }
+  }
+}
+
+test "with 256 colors, the middle of each light has its own hue" {
+  hue = each(scenery.Hue.all)
+  var app = App.new(1)
+  app.palette = :ansi256
+  light = scenery.Light { x: 1.0, y: 0.5, radius: 0.2, hue }
+  neighbor = scenery.Light { ..light, x: 1.21, hue: :green }
+  for x in [0.9, 1.0, 1.1] {
+    for lights in [[light, neighbor], [neighbor, light]] {
+      cell = cell_at(app, Spot { column: 5, row: 5 }, scenery.lighting_at(x, 0.5, 1.0, lights))
+      expect has_hue(sent_as(cell.paper), hue.tint, 25.0)
+    }
+  }
+
+  expect scenery.lighting_at(0.8, 0.5, 1.0, [light]).shade is none
+}
+
+test "with 256 colors, the faintest water still shows on a smear or a light" {
+  coating = each(Coating.all)
+  for lighting in every_lighting() {
+    if coating is :bare and lighting.shade is none { continue }
+
+    behind = with_coating(Cell { glyph: " ", ink: night, paper: lighting.outside }, coating).paper
+    film = with_film(behind, Film { volume: 1, heading: :right }, lighting.water)
+    for water in [
+      film,
+      with_drop(behind, 1, lighting.water),
+      with_drop(behind, 12, lighting.water),
+    ] {
+      cell = with_hue(water, coating, lighting.shade)
+      expect sent_as(cell.ink) != sent_as(cell.paper)
+    }
+  }
+}
+
+test "with full color, wax and lights only tint the night" {
+  var app = App.new(1)
+  lighting = Lighting { outside: night, water: night, shade: rgb(95, 0, 135) }
+  spot = Spot { column: 6, row: 2 }
+  app.fit(12, 4)
+  expect cell_at(app, spot, lighting).paper.color() == :rgb(0, 0, 0)
+  app.toggle_smearing(:wax)
+  expect cell_at(app, spot, lighting).paper.color() == :rgb(47, 37, 14)
+}

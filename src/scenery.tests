@@ -7,7 +7,7 @@ test "lights drift toward the back of the car" {
 }
 
 test "a light colors the water near it, and none that's far away" {
-  lamp = Light { x: 1.0, y: 0.5, radius: 0.2, tint: rgb(255, 0, 0) }
+  lamp = Light { x: 1.0, y: 0.5, radius: 0.2, hue: :red }
   near = lighting_at(1.1, 0.5, 1.0, [lamp]).water
   expect near.red > 200.0 and near.blue < 60.0
   expect lighting_at(2.0, 0.5, 1.0, [lamp]).water == unlit_water

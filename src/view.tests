@@ -1,3 +1,4 @@
+import colors { ColorSupport }
 import extra/tui { Frame }
 import ./drop { Mark }
 import ./glass { Spot }
@@ -379,8 +380,13 @@ test "only the screen's size sets the finish line, whichever key is pressed" {
 
 test "a terminal with few colors gets black behind the glass" {
   var ride = Ride.new()
-  has_backdrop = each(true, false)
-  ride.app.has_backdrop = has_backdrop
+  (palette, has_backdrop) = each(
+    (ColorSupport.true_color, true),
+    (ColorSupport.ansi256, true),
+    (ColorSupport.ansi16, false),
+    (ColorSupport.no_color, false),
+  )
+  ride.app.palette = palette
   runs = ride.frame().runs()[5]
   expect runs.any(run => run.style.background is :rgb(_, _, _)) == has_backdrop
 }

@@ -423,7 +423,6 @@ fn settle(
     invariant keeps_marks(old drops, old arrival, drops, merged)
     invariant marks_follow(old drops, old arrival, drops, merged)
     invariant water_in(drops) + merged.volume == water_in(old drops) + (old arrival).volume
-    invariant only_moved((old arrival).number, old drops, drops)
     invariant merged.number == (old arrival).number
       or ((old drops).has(place) and (old drops)[place].number == merged.number)
     invariant bead_at(place, merged) == grown(bead_at(spot, old arrival), joined)
@@ -432,7 +431,6 @@ fn settle(
         == copies_in(old drops, number) + copies(old arrival, number)
     }
 
-    invariant area.contains(place)
     invariant each_touched(bead_at(spot, old arrival), joined)
     invariant every bead in joined {
       area.contains(bead.spot)

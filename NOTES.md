@@ -32,8 +32,8 @@ None.
   undone by then, or that leaves the glass the same size, calls off nothing.
 - Your drop's track is gold from where you picked it, until your next bet.
 - The latest 500 finishers' trees are kept, and your last favorite's is always among them.
-- Closing the help card or the trees leaves the ride paused or running, as it was. While it's paused,
-  you can still smear and bet.
+- Closing the help card or the trees leaves the ride paused or running, as it was. While it's
+  paused, you can still smear and bet.
 - The glass is as large as the screen allows, and no key changes its size. When the screen shrinks,
   whatever is beyond the edge stays there, out of sight, and no rain falls on it. A drop there
   neither slides nor merges, though trails there still dry. Growing the screen back merges nothing,

@@ -21,7 +21,9 @@ It looks best at 80 by 24 or more, in a terminal with full color.
 | `p`, `?`, `q` | Pause, help, quit |
 
 Wax is slick and takes no trail, so drops let go early and run along it. Soap clings and turns drops
-aside, until a thick trail has wet it. The first marked drop off the glass wins.
+aside, until a thick trail has wet it. The first marked drop off the glass wins. A resize that
+changes the size of the glass calls the bet off. The ride waits while the help or the trees are
+open.
 
 ## What's proved
 - **Moving.** A drop slides only when its weight and the wind together beat the grip of the spot
@@ -45,9 +47,19 @@ aside, until a thick trail has wet it. The first marked drop off the glass wins.
   finisher's. At every branch, a drop's volume is what it fell as, plus what it absorbed, minus its
   trail. All the water that has run off is in finishers that were given a tree, and none of those
   is forgotten until there are 500. Which one is forgotten then is only tested.
-- **The bet.** Given each tick's finishers, the first marked one decides the race, two in one tick
-  tie, and the result is counted once. That the race is given them all is only tested, and so is
-  which two drops a bet picks.
+- **The bet.** The first marked drop off the glass decides a bet that's on, however many others
+  finish with it. Two in one tick tie, and the result is counted once. Which two drops a bet picks
+  is only tested.
+- **Resizing.** Any change in the glass's size calls off a bet that's on, and leaves the score
+  alone. Fitting the glass to the size that it has calls off nothing. A bet that's over keeps its
+  result until the next, and never scores again. While one is on, your drop is on the glass and
+  neither marked drop is out of sight. That a called-off bet still gets its starred tree is only
+  tested.
+- **Waiting.** A tick changes nothing while the ride is paused or the help card or the trees are
+  open. Only a tick slides a drop or dries a trail, and no rain falls behind the card or the trees.
+  That the keys open and close those, and leave the pause as it was, is only tested.
+- **Your track.** Your drop's path starts where you picked it, and has just the spots where it has
+  lain since. That the trails there are drawn in gold is only tested.
 
 The proofs stop at the state of the ride, and say nothing about the screen. They don't rule out a
 panic: overflow, indexes and a few lookups are checked at run time.
@@ -57,4 +69,5 @@ panic: overflow, indexes and a few lookups are checked at run time.
   wax and wet tracks.
 - The keys, the seed and the passing lights.
 - All that's drawn. Tests compare each cell of the glass, the sidebar's figures, the headline and
-  each row of a tree with the state behind them.
+  each row of a tree with the state behind them. Others check what a short or narrow screen keeps,
+  and the hues that a terminal with 256 colors is sent.

@@ -10,8 +10,11 @@ None.
 4. My favorite stays marked through every merger, and no other drop takes its mark.
 5. A finisher's tree has every drop that it absorbed, and its numbers add up.
 6. Resizing the terminal never wins, loses or stalls a bet.
-7. The ride stands still while the help card or the trees are open.
+7. The ride stands still behind the help card, the trees, and a match's question or last card.
 8. A marked drop's finish decides a bet that's still on, however many other drops finish with it.
+9. In a match, my sweets, hers and the pot always add up to 20, and none is negative. Sweets leave
+   the pot only for a race's winner, once.
+10. In a match, wax and soap change only by a paid dab, and neither of us gets more than five.
 
 ## Other rules
 - Of two drops that touch, the larger keeps its place and its number. On a tie, the one that was
@@ -21,10 +24,11 @@ None.
 - Trails dry, and faster at speed. Drops, wax and soap never wear away.
 - A drop that slides off any edge of the glass is a finisher.
 - Your sister backs the drop most like yours in height and weight, but favors one about 12 columns
-  away over a closer match elsewhere. If there's no other drop, yours runs alone, and its finish is
-  a win.
+  away over a closer match elsewhere. In free play, if there's no other drop, yours runs alone, and
+  its finish is a win.
 - Drops that merge, or that finish in the same twentieth of a second, tie.
-- A new bet calls off one that's undecided, and doesn't count as a loss. Scores aren't saved.
+- In free play, a new bet calls off one that's undecided, and doesn't count as a loss. Scores and
+  matches aren't saved.
 - Any change in the glass's size calls off an undecided bet for good, even while paused, and the
   line under the window says so until the next bet. It scores nothing, both drops keep their marks,
   and yours still gets its starred tree. A decided bet keeps its result and its line.
@@ -32,8 +36,8 @@ None.
   undone by then, or that leaves the glass the same size, calls off nothing.
 - Your drop's track is gold from where you picked it, until your next bet.
 - The latest 500 finishers' trees are kept, and your last favorite's is always among them.
-- Closing the help card or the trees leaves the ride paused or running, as it was. While it's
-  paused, you can still smear and bet.
+- Closing the help card, the trees or a match's question or card leaves the ride paused or running,
+  as it was. While it's paused, you can still smear, dab and bet.
 - The glass is as large as the screen allows, and no key changes its size. When the screen shrinks,
   whatever is beyond the edge stays there, out of sight, and no rain falls on it. A drop there
   neither slides nor merges, though trails there still dry. Growing the screen back merges nothing,
@@ -44,3 +48,28 @@ None.
 - When the sidebar is short of rows, both runners get them first, then Water, then Finishers.
 - With 256 colors, wax is amber, soap is green, and the middle of a light has the light's own hue.
 - Below 70 columns there's no sidebar. Above 25,000 cells of glass, the rain runs in slow motion.
+
+### In a match
+- Starting one clears all wax and soap, even out of sight, lifts your finger and moves no water.
+- Starting one or giving up calls off an undecided bet without scoring it. Both drops keep their
+  marks, and yours still gets its starred tree. Nobody takes the pot of a match that's given up.
+- Each match starts at a stake of 1. If either of you has fewer sweets than the stake, you both put
+  in that smaller number, even if it's none.
+- A bet is refused while a race is undecided, if no drop clings in the top third, or if there's no
+  other drop in sight for your sister. Hers may be anywhere, and may be sliding.
+- Why a bet or a dab was refused is said beside the list of keys, until the next key. `A bet's a
+  bet.` also goes when the race ends.
+- Races count on the score as in free play. The last card counts just that match's races, and none
+  that was called off.
+- A dab covers just the part of its patch that's in sight, and is free if it would change no cell.
+  With no dabs left, even that one is refused. Dabs are never given back, and what they leave stays
+  from race to race, and into free play.
+- Your sister tries to cheat once in each race: the first time that a twentieth of a second ends
+  with it undecided and your drop two or more rows below hers. She dabs wax centered on her drop. A
+  try that changes no cell is still her one try, and isn't announced.
+- `Your sister waxed her drop!` stays under the window for three seconds of the ride, so a pause
+  holds it. Only a result or a called-off bet replaces it sooner.
+- The sweets, the pot and the stake are on the window's bottom edge, and the dabs are beside the
+  list of keys. The help card and the trees show them too. In free play, that edge offers `m`.
+- Each result says where the pot went, and the line under the window says nothing of a bet from
+  before the match. No hint offers a bet during a race, or a dab when you have none.

@@ -1,43 +1,8 @@
 import colors { ColorSupport }
-import extra/tui { Frame }
 import ./drop { Mark }
 import ./glass { Spot }
 import ./race { Score }
-
-// The program on a screen with no terminal.
-type Ride { app: App, session: ui.Session }
-
-fn Ride.new(columns: Int = 80, rows: Int = 24, seed: u32 = 1) -> Ride {
-  var ride = Ride { app: App.new(seed), session: ui.Session.new((columns, rows)) }
-  ride.resize(columns, rows)
-  ride
-}
-
-fn Ride.frame(edit self) -> Frame {
-  edit app = @app
-  @session.render((edit provider) => with ui.View = edit provider { show(edit app) })
-}
-
-fn Ride.screen(edit self) -> Text { @frame().text() }
-
-fn Ride.press(edit self, keys: Str) {
-  @session.send_keys(keys, uses_alt: false)
-  _ = @frame()
-}
-
-fn Ride.wait(edit self, time: Duration) {
-  for _ in 0..time.ms() / tick.ms() {
-    @session.advance(tick)
-    _ = @frame()
-  }
-}
-
-// The event loop redraws as soon as the size changes, and the glass follows at the next tick.
-fn Ride.resize(edit self, columns: Int, rows: Int) {
-  @session.resize((columns, rows))
-  _ = @frame()
-  @wait(tick)
-}
+import ./rides { Ride }
 
 test "the window starts out beaded, and soon has tracks" {
   var ride = Ride.new()
@@ -73,10 +38,6 @@ test "the glass follows the screen's size, and a squeeze loses no drop" {
 
   ride.resize(80, 24)
   expect ride.screen() == before
-}
-
-fn Ride.patch_size(self, coating: Coating) -> Int {
-  @app.glass.coatings.count((_, each) => each == coating)
 }
 
 test "w smears wax wherever the finger goes, until it's pressed again" {
@@ -406,13 +367,6 @@ test "the rain's beat follows the size of the glass" {
 }
 
 const called_off = "Resized, so the bet is off. Tab finds another."
-
-// The line under the window.
-fn Ride.news(edit self) -> Text { @screen().lines().reversed()[1] }
-
-fn Ride.wait_for_finish(edit self, mark: Mark) {
-  while @app.glass.find(mark) is not none { @wait(tick) }
-}
 
 fn Ride.bets_counted(self) -> Int { @app.score.won + @app.score.lost + @app.score.tied }
 

@@ -1,0 +1,56 @@
+// What the tests that play through the keys and read the screen have in common.
+import extra/term_ui as ui
+import extra/tui { Frame }
+import ./app { App }
+import ./drop { Mark }
+import ./forces { Coating }
+import ./view
+import ./weather
+
+const tick = 1s / weather.ticks_per_second
+
+// The program on a screen with no terminal.
+pub data Ride { app: App, session: ui.Session }
+
+pub fn Ride.new(columns: Int = 80, rows: Int = 24, seed: u32 = 1) -> Ride {
+  var ride = Ride { app: App.new(seed), session: ui.Session.new((columns, rows)) }
+  ride.resize(columns, rows)
+  ride
+}
+
+pub fn Ride.frame(edit self) -> Frame {
+  edit app = @app
+  @session.render((edit provider) => with ui.View = edit provider { view.show(edit app) })
+}
+
+pub fn Ride.screen(edit self) -> Text { @frame().text() }
+
+pub fn Ride.press(edit self, keys: Str) {
+  @session.send_keys(keys, uses_alt: false)
+  _ = @frame()
+}
+
+pub fn Ride.wait(edit self, time: Duration) {
+  for _ in 0..time.ms() / tick.ms() {
+    @session.advance(tick)
+    _ = @frame()
+  }
+}
+
+// The event loop redraws as soon as the size changes, and the glass follows at the next tick.
+pub fn Ride.resize(edit self, columns: Int, rows: Int) {
+  @session.resize((columns, rows))
+  _ = @frame()
+  @wait(tick)
+}
+
+// The line under the window.
+pub fn Ride.news(edit self) -> Text { @screen().lines().reversed()[1] }
+
+pub fn Ride.wait_for_finish(edit self, mark: Mark) {
+  while @app.glass.find(mark) is not none { @wait(tick) }
+}
+
+pub fn Ride.patch_size(self, coating: Coating) -> Int {
+  @app.glass.coatings.count((_, each) => each == coating)
+}

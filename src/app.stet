@@ -1,10 +1,13 @@
 // The state of the ride, and what the player can do to it. This knows nothing about the screen.
+part matches
+
 import colors { ColorSupport }
 import random { Rng }
 import ./finishers { Finishers }
 import ./forces { Coating, Speed }
 import ./glass { Glass, Spot, marked, marks_in_sight }
 import ./race { Race, Score }
+import ./sweets { Match }
 import ./weather
 
 const speed_step = 10
@@ -19,6 +22,8 @@ pub type App {
   pub readonly smearing: Coating? = none,
   pub readonly race: Race? = none,
   pub readonly score: Score = Score {},
+  // The match, until its last card is closed, or none in free play.
+  pub readonly game: Match? = none,
   pub readonly finishers: Finishers = Finishers.new(),
   // The position in `finishers.kept` of the tree that fills the screen, if one does.
   pub readonly open_tree: Size? = none,
@@ -54,8 +59,10 @@ spec fn is_on(bet: Race?) -> Bool { bet is some(current) and current.outcome is 
 // The glass has no size until `fit` gives it one.
 pub fn App.new(seed: u32) -> App { App { glass: Glass.new(0, 0, seed), rng: random.new(seed) } }
 
-// Whether the help card or a tree is in front of the glass. The ride waits for both.
-fn App.is_covered(self) -> Bool { @is_help_open or @open_tree is not none }
+// Whether a card, a question or a tree is in front of the glass. The ride waits for them all.
+fn App.is_covered(self) -> Bool {
+  @is_help_open or @open_tree is not none or @is_match_waiting()
+}
 
 // Makes the glass as large as its room on the screen. A new size moves the finish line and can hide
 // a drop, so it calls off a bet that's on.
@@ -102,7 +109,7 @@ pub fn App.tick(edit self) {
       some(:won) => yours and not hers and @score == Score { ..was, won: was.won + 1 }
       some(:lost) => hers and not yours and @score == Score { ..was, lost: was.lost + 1 }
       some(:tied) => yours and hers and @score == Score { ..was, tied: was.tied + 1 }
-      some(:called_off) => false
+      some(:called_off) | some(:abandoned) => false
     }
   }
 

@@ -3,7 +3,8 @@ import ./drop { Drop }
 import ./forces { Speed }
 import ./glass { Glass, Spot, marked, marks_in_sight }
 
-pub type Outcome = won | lost | tied | called_off
+// A bet is called off by a resize, and abandoned when a match starts or is given up.
+pub type Outcome = won | lost | tied | called_off | abandoned
 
 pub data Score { won: Int = 0, lost: Int = 0, tied: Int = 0 }
 
@@ -12,7 +13,7 @@ pub fn Score.add(edit self, outcome: Outcome) {
     :won => @won += 1
     :lost => @lost += 1
     :tied => @tied += 1
-    :called_off => {}
+    :called_off | :abandoned => {}
   }
 }
 
@@ -61,7 +62,7 @@ pub fn Race.follow(edit self, finishers: [Drop], edit score: Score) {
         and not yours
         and score == Score { ..old score, lost: (old score).lost + 1 }
       some(:tied) => yours and hers and score == Score { ..old score, tied: (old score).tied + 1 }
-      some(:called_off) => false
+      some(:called_off) | some(:abandoned) => false
     }
   }
 
@@ -75,6 +76,10 @@ pub fn Race.follow(edit self, finishers: [Drop], edit score: Score) {
 // A race that's decided keeps its result.
 pub fn Race.call_off(edit self) {
   if @outcome is none { @outcome = :called_off }
+}
+
+pub fn Race.abandon(edit self) {
+  if @outcome is none { @outcome = :abandoned }
 }
 
 // Two drops that have merged finish together, which is a tie.

@@ -5,6 +5,7 @@ import ./app { App }
 import ./drop { Mark }
 import ./forces
 import ./picture
+import ./scoreboard
 import ./trees
 
 pub const width = 28
@@ -32,7 +33,9 @@ pub fn show(app: App, rows: Size) {
 }
 
 // One line on the race, which is shown even when there's no room for the sidebar.
-pub fn headline(app: App) -> Str {
+pub fn headline(app: App) -> Text {
+  if app.game is some(game) { return scoreboard.headline(game) }
+
   race = app.race
     else return "The arrows move your finger. Tab finds a likely drop, and Enter bets on it."
   match race.outcome {
@@ -40,6 +43,7 @@ pub fn headline(app: App) -> Str {
     some(:lost) => "Your sister's drop got there first. Tab finds another."
     some(:tied) => "A dead heat! t shows the tree, and Tab finds another."
     some(:called_off) => "Resized, so the bet is off. Tab finds another."
+    some(:abandoned) => "Back to free play. Tab finds a likely drop, and Enter bets on it."
     none if app.glass.find(:favorite) == app.glass.find(:rival) => "The two drops have merged!"
     none => "First off the glass wins. Wax speeds a drop up, and soap holds it back."
   }

@@ -1,11 +1,13 @@
 // What the screen shows, and what each key does.
 import extra/term_ui as ui
-import extra/tui { Key, Style }
+import extra/tui { Key, Run, Style }
 import ./app { App }
 import ./forces { Coating }
 import ./help
 import ./picture
+import ./scoreboard
 import ./sidebar
+import ./sweets { Player }
 import ./trees
 import ./weather
 
@@ -47,6 +49,7 @@ fn ride_screen(edit app: App) {
   if ui.is_pressed(:char('?'), help: "all keys") { app.is_help_open = true }
   quit_key()
 
+  match_key(edit app)
   if ui.is_pressed(:tab) { app.point_at_contender() }
   if ui.is_pressed(:enter, help: "bet") or ui.is_pressed(:char('f')) { app.bet() }
   finger_keys(edit app)
@@ -55,13 +58,25 @@ fn ride_screen(edit app: App) {
   if ui.is_pressed(:char('t'), help: "trees") { app.open_trees() }
   if ui.is_pressed(:char('p')) { app.toggle_pause() }
   if app.is_help_open { help_dialog(edit app) }
+  match app.game?.phase {
+    some(:asking) => give_up_dialog(edit app)
+    some(:won_by(winner)) => last_dialog(edit app, winner)
+    some(:playing) | none => {}
+  }
 
   // The glass has the room that's left. If this wrapped, a dialog's shorter list of keys would move
   // the finish line.
   ui.row(height: :fixed(1), gap: 2, () => {
+    if app.game is some(game) { whole_text(scoreboard.dabs(game)) }
     no_trees_notice(edit app)
     ui.key_help()
   })
+}
+
+// Text that keeps its full width, however little that leaves for the rest of its row.
+fn whole_text(take runs: List<Run>) {
+  width = runs.sum(run => run.text.char_count())
+  ui.styled_text(runs, wraps: false, width: :fixed(width))
 }
 
 // This goes beside the list of keys, since the line under the window is the bet's.
@@ -83,6 +98,32 @@ fn help_dialog(edit app: App) {
       app.is_help_open = false
     }
 
+    quit_key()
+  })
+}
+
+fn match_key(edit app: App) {
+  if app.game is none {
+    if ui.is_pressed(:char('m')) { app.start_match() }
+  } else if ui.is_pressed(:char('m'), help: "give up") {
+    app.ask_to_give_up()
+  }
+}
+
+fn give_up_dialog(edit app: App) {
+  ui.dialog("give up", "Give up?", width: :fixed(44), () => {
+    ui.text("Do you give up? Your sister would win.\ny gives up, and Esc goes on.", align: :center)
+    if ui.is_pressed(:char('y'), help: "give up") { app.give_up() }
+    if ui.is_pressed(:escape, help: "go on") { app.go_on() }
+    quit_key()
+  })
+}
+
+fn last_dialog(edit app: App, winner: Player) {
+  ui.dialog("match over", "Match over", width: :fixed(48), () => {
+    if app.game is some(game) { scoreboard.last_card(game, winner) }
+    if ui.is_pressed(:char('m'), help: "play again") { app.start_match() }
+    if ui.is_pressed(:escape, help: "free play") { app.leave_match() }
     quit_key()
   })
 }
@@ -150,5 +191,18 @@ fn window(edit app: App, width: Int) {
     }
 
     ui.canvas((edit frame) => picture.draw(edit frame, app))
+    bottom_edge(app)
   }))
+}
+
+// These words lie on the window's frame, so that they take no room from the glass.
+fn bottom_edge(app: App) {
+  words: List<Run> = if app.game is some(game) {
+    scoreboard.sweets(game)
+  } else {
+    [Run { text: "m starts a match for sweets" }]
+  }
+
+  space = Run { text: " " }
+  ui.overlay(:below, () => ui.styled_text([space] + words + [space], wraps: false))
 }

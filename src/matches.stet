@@ -1,0 +1,33 @@
+// What the player can do in a match. The glass, the finger and the race are those of free play.
+part of app
+
+// Whether a match's question or its last card is up.
+fn App.is_match_waiting(self) -> Bool { @game is some(game) and game.phase is not :playing }
+
+// A match that isn't over can't be replaced, or it would be a way out of losing.
+pub fn App.start_match(edit self) {
+  if @game is some(game) and not game.is_over() { return }
+
+  if edit @race is some(current) { current.abandon() }
+  @smearing = none
+  for spot in @glass.coatings.keys() { @glass.smear(spot, :bare) }
+  @game = Match.new()
+}
+
+pub fn App.ask_to_give_up(edit self) {
+  if edit @game is some(game) { game.ask() }
+}
+
+pub fn App.go_on(edit self) {
+  if edit @game is some(game) { game.go_on() }
+}
+
+pub fn App.give_up(edit self) {
+  edit game = @game else return
+  game.give_up()
+  if game.is_over() and edit @race is some(current) { current.abandon() }
+}
+
+pub fn App.leave_match(edit self) {
+  if @game is some(game) and game.is_over() { @game = none }
+}

@@ -6,8 +6,8 @@ import random { Rng }
 import ./finishers { Finishers }
 import ./forces { Coating, Speed }
 import ./glass { Glass, Spot, marked, marks_in_sight }
-import ./race { Race, Score }
-import ./sweets { Match }
+import ./race { NoDrop, Race, Score }
+import ./sweets { Match, Stake }
 import ./weather
 
 const speed_step = 10
@@ -29,6 +29,8 @@ pub type App {
   pub readonly open_tree: Size? = none,
   // Whether to say so if there's no tree to open.
   pub has_asked_for_trees: Bool = false,
+  // Why a match didn't let the latest key do its job.
+  pub refusal: Refusal? = none,
   pub is_help_open: Bool = false,
   // The colors that the terminal can show.
   pub palette: ColorSupport = :true_color,
@@ -117,7 +119,11 @@ pub fn App.tick(edit self) {
 
   @meters_driven += F64(@speed) / 3.6 / F64(weather.ticks_per_second)
   finishers = weather.tick(edit @glass, edit @rng, @speed)
-  if edit @race is some(current) { current.follow(finishers, edit @score) }
+  if edit @race is some(current) and current.outcome is none {
+    current.follow(finishers, edit @score)
+    if edit @game is some(game) and current.outcome is some(outcome) { game.settle(outcome) }
+  }
+
   spec finished = finishers
   for index, drop in take finishers {
     invariant @finishers.water.volume
@@ -133,8 +139,11 @@ pub fn App.speed_up(edit self) { @speed = min(@speed + speed_step, forces.top_sp
 
 pub fn App.slow_down(edit self) { @speed = max(@speed - speed_step, 0) }
 
-// A new bet calls off one that's undecided.
+pub fn App.has_bet_on(self) -> Bool { @race is some(current) and current.outcome is none }
+
+// In free play, a new bet calls off one that's undecided.
 pub fn App.bet(edit self) {
+  if @game is not none { return @bet_sweets() }
   if race.start(edit @glass, @finger) is some(started) { @race = started }
 }
 

@@ -1,6 +1,8 @@
 // What the player can do in a match. The glass, the finger and the race are those of free play.
 part of app
 
+pub type Refusal = bet_is_on | no_drop(NoDrop)
+
 // Whether a match's question or its last card is up.
 fn App.is_match_waiting(self) -> Bool { @game is some(game) and game.phase is not :playing }
 
@@ -12,6 +14,23 @@ pub fn App.start_match(edit self) {
   @smearing = none
   for spot in @glass.coatings.keys() { @glass.smear(spot, :bare) }
   @game = Match.new()
+}
+
+pub fn App.set_stake(edit self, stake: Stake) {
+  if edit @game is some(game) { game.set_stake(stake) }
+}
+
+fn App.bet_sweets(edit self) {
+  if @has_bet_on() {
+    @refusal = :bet_is_on
+  } else if edit @game is some(game) and game.phase is :playing {
+    @race = race.start_for_sweets(edit @glass, @finger, @speed) catch missing {
+      @refusal = :no_drop(missing)
+      return
+    }
+
+    game.put_in_stakes()
+  }
 }
 
 pub fn App.ask_to_give_up(edit self) {

@@ -1,5 +1,5 @@
 // These tests play a match by its keys, and read it from the screen.
-import ./drop { Mark }
+import ./drop { Mark, Volume }
 import ./rides { Ride }
 
 // The first numbers on the screen after this word.
@@ -107,4 +107,187 @@ test "y gives up only when it's asked, and q quits from the question and the las
   expect ride.app.game?.phase == :playing
   ride.press(each("m", "my") + "q")
   expect ride.session.has_quit()
+}
+
+fn at(column: Int, row: Int) -> Spot { Spot { column, row } }
+
+// Leaves only these drops on the glass, and the wax and soap.
+fn Ride.lay(edit self, raindrops: [(Int, Int, Volume)]) {
+  var glass = Glass.new(@app.glass.columns, @app.glass.rows, 1)
+  for spot, coating in @app.glass.coatings { glass.smear(spot, coating) }
+  for (column, row, volume) in raindrops { glass.catch_rain(at(column, row), volume) }
+  @app.glass = glass
+}
+
+// A new match in a parked car.
+fn new_match(columns: Int = 80, rows: Int = 24) -> Ride {
+  var ride = Ride.new(columns, rows)
+  ride.press("----m")
+  ride
+}
+
+// Bets on one of two beads in the fourth row, which are too light to slide even on wax.
+fn Ride.bet(edit self, gap: Int = 12) {
+  @lay([(10, 3, 1), (10 + gap, 3, 1)])
+  @app.finger = at(10, 3)
+  @press("\r")
+}
+
+fn Ride.spot(self, mark: Mark) -> Spot { @app.glass.find(mark) else panic("it's off the glass") }
+
+// Makes a marked drop so heavy that it runs, and waits for its finish.
+fn Ride.run_off(edit self, mark: Mark) {
+  @app.glass.catch_rain(@spot(mark), 4000)
+  @wait_for_finish(mark)
+}
+
+fn Ride.race(edit self, stake: Str, winner: Mark) {
+  @press(stake)
+  @bet()
+  @run_off(winner)
+}
+
+// With this gap between the beads, one that swells swallows the other, and they tie.
+const touching = 2
+
+test "a bet moves the stakes to the pot, can't be taken back, and pays its winner once" {
+  var ride = new_match()
+  ride.press("3")
+  ride.bet()
+  expect ride.sweets() == [7, 7, 6] and ride.stake() == 3 and not ride.says("enter bet")
+
+  drops = copy ride.app.glass.drops
+  for keys in ["LL\r", "f"] {
+    ride.press(keys)
+    expect ride.says("A bet's a bet.") and ride.app.glass.drops == drops
+    expect ride.sweets() == [7, 7, 6]
+  }
+
+  ride.press("1")
+  expect ride.sweets() == [7, 7, 6] and ride.stake() == 1 and not ride.says("A bet's a bet.")
+  ride.press("f")
+  ride.run_off(:favorite)
+  expect ride.sweets() == [13, 7, 0] and ride.says("enter bet") and not ride.says("A bet's a bet.")
+  ride.run_off(:rival)
+  expect ride.sweets() == [13, 7, 0]
+  expect ride.news() == "Your drop won! You take the pot of 6. Tab finds another."
+
+  ride.bet()
+  expect ride.sweets() == [12, 6, 2]
+  ride.run_off(:rival)
+  expect ride.sweets() == [12, 8, 0] and ride.says("You 1, sis 1, tied 0")
+  expect ride.news() == "Your sister's drop won. She takes the pot of 2. Tab finds another."
+}
+
+test "a short stake is matched, a tie leaves the pot, and all 20 sweets end the match" {
+  var ride = new_match()
+  for stake in ["3", "3", "2"] { ride.race(stake, :favorite) }
+  expect ride.sweets() == [18, 2, 0]
+  ride.press("3")
+  ride.bet(touching)
+  expect ride.sweets() == [16, 0, 4]
+  ride.run_off(:favorite)
+  expect ride.sweets() == [16, 0, 4] and ride.app.game?.phase == :playing
+  expect ride.news().starts_with("A dead heat! The pot of 4 stays for the next race.")
+  ride.bet()
+  expect ride.sweets() == [16, 0, 4] and ride.app.has_bet_on()
+
+  if each(true, false) {
+    ride.run_off(:rival)
+    expect ride.sweets() == [16, 4, 0] and ride.app.game?.phase == :playing
+    return
+  }
+
+  ride.app.glass.smear(at(40, 3), :soap)
+  ride.run_off(:favorite)
+  glass = copy ride.app.glass
+  ride.wait(2s)
+  expect ride.sweets() == [20, 0, 0] and ride.app.glass == glass
+  expect ride.says("You won the match!") and ride.says("Races: 4 won, 0 lost, 1 tied")
+  expect ride.news() == "Your drop won! You take the pot of 4."
+
+  ride.press("m")
+  expect ride.sweets() == [10, 10, 0] and ride.stake() == 1 and ride.dabs() == [5, 5]
+  expect ride.app.glass.coatings.is_empty() and not ride.says("You won the match!")
+}
+
+test "your sister can win, and the card counts only that match's races" {
+  var ride = new_match(52, 14)
+  ride.race("1", :favorite)
+  ride.press("mym")
+  for _ in 0..4 { ride.race("3", :rival) }
+  expect ride.sweets() == [0, 20, 0] and ride.app.score == Score { won: 1, lost: 4 }
+  expect ride.says("Your sister won the match.") and ride.says("Races: 0 won, 4 lost, 0 tied")
+  expect ride.news() == "Your sister's drop won. She takes the pot of 2."
+}
+
+test "with all 20 sweets in the pot, one race takes the match" {
+  var ride = new_match(52, 14)
+  ride.press("3")
+  for pot in [6, 12, 18, 20] {
+    ride.bet(touching)
+    ride.run_off(:favorite)
+    expect ride.news().starts_with("A dead heat! The pot of {pot} stays for the next race.")
+  }
+
+  expect ride.sweets() == [0, 0, 20]
+  ride.race("3", :rival)
+  expect ride.news() == "Your sister's drop won. She takes the pot of 20."
+  expect ride.says("Races: 0 won, 1 lost, 4 tied")
+}
+
+test "the race waits behind the question, and giving up scores nothing" {
+  var ride = Ride.new()
+  ride.press("m3\t\rm")
+  glass = copy ride.app.glass
+  ride.wait(25s)
+  expect ride.app.glass == glass
+  ride.press("\x1b")
+  ride.wait(100ms)
+  expect ride.app.glass != glass and ride.app.has_bet_on() and ride.sweets() == [7, 7, 6]
+
+  ride.press("my")
+  expect ride.says("Your sister won the match.") and ride.says("Races: 0 won, 0 lost, 0 tied")
+  expect ride.sweets() == [7, 7, 6] and ride.news() == "You gave up, so nobody takes the pot."
+  ride.press("\x1b")
+  expect ride.news().starts_with("Back to free play.")
+  for mark in Mark.all { ride.wait_for_finish(mark) }
+  expect ride.says("You 0, sis 0, tied 0")
+
+  ride.press("w" + "l".repeat(8))
+  expect ride.patch_size(:wax) == 35
+  ride.press("\t\r")
+  first = ride.spot(:favorite)
+  ride.press("\t\r")
+  expect ride.spot(:favorite) != first and ride.app.has_bet_on()
+}
+
+test "a bet takes the nearest drop that clings in the top seven of twenty rows" {
+  var ride = new_match(52, 24)
+  ride.lay([(20, 19, 5), (20, 7, 5), (20, 5, 400), (26, 6, 5), (20, 0, 5), (38, 7, 5)])
+  ride.app.finger = at(20, 19)
+  ride.press("\r")
+  expect ride.spot(:favorite) == at(26, 6) and ride.spot(:rival) == at(38, 7)
+}
+
+test "if there's no drop for one of you, the screen says so, and no sweet or mark moves" {
+  var ride = new_match(52, 24)
+  (other, words) =
+    each((at(20, 7), "No drop clings near the top."), (at(20, 6), "No drop for your sister."))
+  ride.lay([(other.column, other.row, 5)])
+  if other.row == 7 { ride.app.glass.catch_rain(at(30, 2), 400) }
+  ride.app.glass.pick(:rival, other)
+  (glass, news) = (copy ride.app.glass, ride.news())
+  ride.press("\r")
+  expect ride.says(words) and ride.sweets() == [10, 10, 0] and ride.dabs() == [5, 5]
+  expect ride.app.glass == glass and ride.app.race is none and ride.news() == news
+}
+
+test "1, 2 and 3 do nothing in free play" {
+  var ride = Ride.new()
+  before = ride.screen()
+  ride.press("123")
+  expect ride.screen() == before
+  ride.press("m")
+  expect ride.stake() == 1
 }

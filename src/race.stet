@@ -41,7 +41,20 @@ pub fn start(edit glass: Glass, finger: Spot) -> Race? {
   }
 
   favorite = try in_sight(glass).min_by(spot => distance_squared(spot, finger))
-  rival = rival_for(favorite, glass)
+  mark_drops(edit glass, favorite, rival_for(favorite, glass))
+}
+
+pub type NoDrop = for_you | for_her
+
+// In a match, your drop has to cling in the top third, and it never runs alone.
+pub fn start_for_sweets(edit glass: Glass, finger: Spot, speed: Speed) -> Race {
+  favorite = clinging_high(glass, speed).min_by(spot => distance_squared(spot, finger))
+    else fail NoDrop.for_you
+  rival = rival_for(favorite, glass) else fail NoDrop.for_her
+  mark_drops(edit glass, favorite, rival)
+}
+
+fn mark_drops(edit glass: Glass, favorite: Spot, rival: Spot?) -> Race {
   glass.pick(:favorite, favorite)
   glass.pick(:rival, rival)
   Race { picked: glass.drops[favorite].number }
@@ -92,6 +105,10 @@ table outcome_of(favorite_finished: Bool, rival_finished: Bool) -> Outcome? {
 
 fn in_sight(glass: Glass) -> List<Spot> { glass.drops.keys().filter(spot => glass.contains(spot)) }
 
+fn clinging_high(glass: Glass, speed: Speed) -> List<Spot> {
+  in_sight(glass).filter(spot => 3 * spot.row < glass.rows and not glass.is_loose(spot, speed))
+}
+
 fn distance_squared(from: Spot, to: Spot) -> Int {
   (from.column - to.column).pow(2) + (2 * (from.row - to.row)).pow(2)
 }
@@ -114,9 +131,7 @@ const contender_count = 6
 // The contenders are the heaviest drops that still cling in the top third of the glass. Returns the
 // next one to the right of the finger, or else the first.
 pub fn next_contender(glass: Glass, finger: Spot, speed: Speed) -> Spot? {
-  high =
-    in_sight(glass).filter(spot => 3 * spot.row < glass.rows and not glass.is_loose(spot, speed))
-  by_weight = high.sorted_by(spot => -glass.drops[spot].volume)
+  by_weight = clinging_high(glass, speed).sorted_by(spot => -glass.drops[spot].volume)
   contenders = by_weight.first_items(contender_count).sorted_by(spot => (spot.column, spot.row))
   next = contenders.find_where(spot => (spot.column, spot.row) > (finger.column, finger.row))
   contenders.get(next else 0)

@@ -1,9 +1,10 @@
 // The words of a match: how it stands, and how it ended.
 import extra/term_ui as ui
 import extra/tui { Run, Style }
+import ./app { App, Refusal }
 import ./drop { Mark }
 import ./picture
-import ./sweets { Match, Player }
+import ./sweets { Match, Player, all_sweets }
 
 fn figure(amount: Int) -> Run { Run { text: "{amount}", style: Style { bold: true } } }
 
@@ -29,10 +30,33 @@ pub fn sweets(game: Match) -> List<Run> {
 
 pub fn dabs(game: Match) -> List<Run> { pair("Dabs", game.yours.dabs, game.hers.dabs) }
 
-// The line under the window.
-pub fn headline(game: Match) -> Text {
-  if game.is_over() { return "You gave up the match." }
-  "Tab finds a drop, and Enter bets."
+// The line under the window. Where the pot went comes within the first 51 columns.
+pub fn headline(app: App, game: Match) -> Text {
+  if game.phase == :won_by(:sister) and game.hers.sweets < all_sweets {
+    return if game.pot == 0 { "You gave up." } else { "You gave up, so nobody takes the pot." }
+  }
+
+  if not game.has_had_bet { return opening }
+
+  hint = if game.is_over() { "" } else { " Tab finds another." }
+  match app.race?.outcome {
+    some(:won) => "Your drop won! You take the pot of {game.prize}.{hint}"
+    some(:lost) => "Your sister's drop won. She takes the pot of {game.prize}.{hint}"
+    some(:tied) => "A dead heat! The pot of {game.pot} stays for the next race.{hint}"
+    some(:called_off) => "Resized, so the bet is off. The pot of {game.pot} stays.{hint}"
+    some(:abandoned) => opening
+    none if app.glass.find(:favorite) == app.glass.find(:rival) => "The two drops have merged!"
+    none => "First off the glass wins the pot."
+  }
+}
+
+const opening = "Tab finds a drop, 1 2 3 set the stake, Enter bets. Win all 20 sweets!"
+
+// Each of these fits beside the dabs in 52 columns.
+pub table refusal_words(refusal: Refusal) -> Str {
+  :bet_is_on         => "A bet's a bet."
+  :no_drop(:for_you) => "No drop clings near the top."
+  :no_drop(:for_her) => "No drop for your sister."
 }
 
 pub fn last_card(game: Match, winner: Player) {

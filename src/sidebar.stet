@@ -34,7 +34,7 @@ pub fn show(app: App, rows: Size) {
 
 // One line on the race, which is shown even when there's no room for the sidebar.
 pub fn headline(app: App) -> Text {
-  if app.game is some(game) { return scoreboard.headline(game) }
+  if app.game is some(game) { return scoreboard.headline(app, game) }
 
   race = app.race
     else return "The arrows move your finger. Tab finds a likely drop, and Enter bets on it."

@@ -1,7 +1,8 @@
 // A match against your sister: the sweets and dabs that you each hold, and who has won.
-import ./race { Score }
+import ./race { Outcome, Score }
 
 const sweets_each = 10
+pub const all_sweets = 2 * sweets_each
 const dabs_each = 5
 
 pub type Player = you | sister
@@ -18,6 +19,10 @@ pub type Match {
   pub readonly hers: Hand = Hand {},
   pub readonly pot: Int = 0,
   pub readonly stake: Stake = 1,
+  // Until there's been one, the race on the glass is from before the match.
+  pub readonly has_had_bet: Bool = false,
+  // The pot that the latest winner took.
+  pub readonly prize: Int = 0,
   // Just this match's races.
   pub readonly score: Score = Score {},
   pub readonly phase: Phase = :playing,
@@ -26,6 +31,33 @@ pub type Match {
 pub fn Match.new() -> Match { Match {} }
 
 pub fn Match.is_over(self) -> Bool { @phase is :won_by(_) }
+
+pub fn Match.set_stake(edit self, stake: Stake) { @stake = stake }
+
+pub fn Match.put_in_stakes(edit self) {
+  amount = min(@stake, min(@yours.sweets, @hers.sweets))
+  @yours.sweets -= amount
+  @hers.sweets -= amount
+  @pot += 2 * amount
+  @has_had_bet = true
+}
+
+// A race's winner takes the pot. If there's none, it stays for the next race.
+pub fn Match.settle(edit self, outcome: Outcome) {
+  @score.add(outcome)
+  match outcome {
+    :won => @pay(:you)
+    :lost => @pay(:sister)
+    :tied | :called_off | :abandoned => {}
+  }
+}
+
+fn Match.pay(edit self, winner: Player) {
+  edit hand = if winner is :you { @yours } else { @hers }
+  @prize = replace(edit @pot, 0)
+  hand.sweets += @prize
+  if hand.sweets == all_sweets { @phase = :won_by(winner) }
+}
 
 pub fn Match.ask(edit self) {
   if @phase is :playing { @phase = :asking }

@@ -49,9 +49,10 @@ fn ride_screen(edit app: App) {
   if ui.is_pressed(:char('?'), help: "all keys") { app.is_help_open = true }
   quit_key()
 
-  match_key(edit app)
+  match_keys(edit app)
   if ui.is_pressed(:tab) { app.point_at_contender() }
-  if ui.is_pressed(:enter, help: "bet") or ui.is_pressed(:char('f')) { app.bet() }
+  bet_hint = if app.game is not none and app.has_bet_on() { "" } else { "bet" }
+  if ui.is_pressed(:enter, help: bet_hint) or ui.is_pressed(:char('f')) { app.bet() }
   finger_keys(edit app)
   if ui.is_pressed(:char('+'), help: "faster") or ui.is_pressed(:char('=')) { app.speed_up() }
   if ui.is_pressed(:char('-'), help: "slower") { app.slow_down() }
@@ -68,7 +69,7 @@ fn ride_screen(edit app: App) {
   // the finish line.
   ui.row(height: :fixed(1), gap: 2, () => {
     if app.game is some(game) { whole_text(scoreboard.dabs(game)) }
-    no_trees_notice(edit app)
+    notice(edit app)
     ui.key_help()
   })
 }
@@ -79,14 +80,22 @@ fn whole_text(take runs: List<Run>) {
   ui.styled_text(runs, wraps: false, width: :fixed(width))
 }
 
-// This goes beside the list of keys, since the line under the window is the bet's.
-fn no_trees_notice(edit app: App) {
-  if not app.has_asked_for_trees or not app.finishers.kept.is_empty() { return }
+// Why the latest key did nothing, for as long as that's still so.
+fn notice_words(app: App) -> Str? {
+  if app.has_asked_for_trees and app.finishers.kept.is_empty() {
+    return "No drop has finished yet."
+  }
 
-  notice = "No drop has finished yet."
-  ui.label(notice, style: Style { bold: true }, width: :fixed(notice.size))
+  refusal = try app.refusal
+  if refusal is :bet_is_on and not app.has_bet_on() { return none }
+  scoreboard.refusal_words(refusal)
+}
+
+// This goes beside the list of keys, since the line under the window is the bet's.
+fn notice(edit app: App) {
+  if notice_words(app) is some(text) { whole_text([Run { text, style: Style { bold: true } }]) }
   ui.intercept_keys(_ => {
-    app.has_asked_for_trees = false
+    (app.has_asked_for_trees, app.refusal) = (false, none)
     false  // The key still does its own job.
   })
 }
@@ -102,12 +111,16 @@ fn help_dialog(edit app: App) {
   })
 }
 
-fn match_key(edit app: App) {
+fn match_keys(edit app: App) {
   if app.game is none {
     if ui.is_pressed(:char('m')) { app.start_match() }
-  } else if ui.is_pressed(:char('m'), help: "give up") {
-    app.ask_to_give_up()
+    return
   }
+
+  if ui.is_pressed(:char('m'), help: "give up") { app.ask_to_give_up() }
+  if ui.is_pressed(:char('1')) { app.set_stake(1) }
+  if ui.is_pressed(:char('2')) { app.set_stake(2) }
+  if ui.is_pressed(:char('3')) { app.set_stake(3) }
 }
 
 fn give_up_dialog(edit app: App) {

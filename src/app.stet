@@ -3,6 +3,7 @@ part matches
 
 import colors { ColorSupport }
 import random { Rng }
+import ./fingertip
 import ./finishers { Finishers }
 import ./forces { Coating, Speed }
 import ./glass { Glass, Spot, marked, marks_in_sight }
@@ -183,22 +184,17 @@ pub fn App.move_finger(edit self, across: Int, down: Int) {
   @smear()
 }
 
-// Presses the finger to the glass with this coating, or lifts it if it's already smearing that.
-pub fn App.toggle_smearing(edit self, coating: Coating) {
+// Presses the finger to the glass with this coating, or lifts it if it's already smearing that. In
+// a match it only dabs.
+pub fn App.press_finger(edit self, coating: Coating) {
+  if @game is not none { return @dab(coating) }
+
   @smearing = if @smearing == coating { none } else { coating }
   @smear()
 }
 
 pub fn App.lift_finger(edit self) { @smearing = none }
 
-// A fingertip covers a round patch, five columns wide and three rows tall.
 fn App.smear(edit self) {
-  coating = @smearing else return
-  for down in -1..=1 {
-    half_width = 2 - down.abs()
-    for across in -half_width..=half_width {
-      spot = Spot { column: @finger.column + across, row: @finger.row + down }
-      if @glass.contains(spot) { @glass.smear(spot, coating) }
-    }
-  }
+  if @smearing is some(coating) { _ = fingertip.press(edit @glass, @finger, coating) }
 }

@@ -1,7 +1,7 @@
 // What the player can do in a match. The glass, the finger and the race are those of free play.
 part of app
 
-pub type Refusal = bet_is_on | no_drop(NoDrop)
+pub type Refusal = bet_is_on | no_drop(NoDrop) | no_dabs
 
 // Whether a match's question or its last card is up.
 fn App.is_match_waiting(self) -> Bool { @game is some(game) and game.phase is not :playing }
@@ -31,6 +31,11 @@ fn App.bet_sweets(edit self) {
 
     game.put_in_stakes()
   }
+}
+
+fn App.dab(edit self, coating: Coating) {
+  edit game = @game else return
+  if game.yours.dabs == 0 { @refusal = :no_dabs } else { game.dab(edit @glass, @finger, coating) }
 }
 
 pub fn App.ask_to_give_up(edit self) {

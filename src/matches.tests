@@ -291,3 +291,57 @@ test "1, 2 and 3 do nothing in free play" {
   ride.press("m")
   expect ride.stake() == 1
 }
+
+test "each dab that changes a cell costs one of five, and moving smears nothing" {
+  var ride = Ride.new()
+  ride.press("mpJ")
+  for (key, wax, soap, left) in [
+    ("w", 11, 0, 4),
+    ("w", 11, 0, 4),
+    ("l", 11, 0, 4),
+    ("w", 14, 0, 3),
+    ("s", 3, 11, 2),
+    ("e", 3, 0, 1),
+    ("e", 3, 0, 1),
+    ("w", 14, 0, 0),
+  ] {
+    ride.press(key)
+    expect (ride.patch_size(:wax), ride.patch_size(:soap)) == (wax, soap)
+    expect ride.dabs() == [left, 5] and ride.says("Paused (p to go on)")
+    expect not ride.says("No dabs left.") and ride.says("w wax") == (left > 0)
+  }
+
+  glass = copy ride.app.glass
+  ride.press(each("s", "w", "e"))
+  expect ride.says("No dabs left.") and ride.app.glass == glass and ride.dabs() == [0, 5]
+  ride.press("\t\r")
+  expect ride.news() == "First off the glass wins the pot." and not ride.says("s soap")
+}
+
+test "a dab in a corner covers what's in sight, and one on no glass at all is free" {
+  var ride = new_match()
+  ride.press("HK".repeat(6) + "w")
+  expect ride.patch_size(:wax) == 5 and ride.dabs() == [4, 5]
+  ride.resize(2, 2)
+  ride.press("s")
+  ride.resize(80, 24)
+  expect ride.patch_size(:wax) == 5 and ride.patch_size(:soap) == 0 and ride.dabs() == [4, 5]
+}
+
+test "a resize leaves the pot for the next race, and gives no dab back" {
+  var ride = new_match()
+  ride.press("2")
+  ride.bet()
+  ride.press("w")
+  expect ride.sweets() == [8, 8, 4] and ride.dabs() == [4, 5]
+
+  ride.resize(80, 25)
+  ride.run_off(:favorite)
+  expect ride.news().starts_with("Resized, so the bet is off. The pot of 4 stays.")
+  expect ride.sweets() == [8, 8, 4] and ride.dabs() == [4, 5] and ride.says("You 0, sis 0, tied 0")
+
+  ride.press("\t\r")
+  expect ride.sweets() == [6, 6, 8] and ride.patch_size(:wax) == 11
+  ride.run_off(:favorite)
+  expect ride.sweets() == [14, 6, 0]
+}

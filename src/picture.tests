@@ -7,9 +7,9 @@ const night = rgb(0, 0, 0)
 fn rainy_ride(seed: u32) -> App {
   var app = App.new(seed)
   app.fit(60, 20)
-  app.toggle_smearing(:wax)
+  app.press_finger(:wax)
   app.move_finger(0, 10)
-  app.toggle_smearing(:soap)
+  app.press_finger(:soap)
   app.move_finger(15, 0)
   app.point_at_contender()
   app.bet()
@@ -156,7 +156,7 @@ test "with 256 colors, wax is amber and soap is green, under any light" {
   var app = App.new(1)
   app.palette = :ansi256
   app.fit(12, 4)
-  app.toggle_smearing(coating)
+  app.press_finger(coating)
   app.lift_finger()
   smeared = app.glass.coatings.keys()
   app.move_finger(12, 4)
@@ -211,6 +211,6 @@ test "with full color, wax and lights only tint the night" {
   spot = Spot { column: 6, row: 2 }
   app.fit(12, 4)
   expect cell_at(app, spot, lighting).paper.color() == :rgb(0, 0, 0)
-  app.toggle_smearing(:wax)
+  app.press_finger(:wax)
   expect cell_at(app, spot, lighting).paper.color() == :rgb(47, 37, 14)
 }

@@ -46,7 +46,8 @@ pub fn headline(app: App, game: Match) -> Text {
     some(:called_off) => "Resized, so the bet is off. The pot of {game.pot} stays.{hint}"
     some(:abandoned) => opening
     none if app.glass.find(:favorite) == app.glass.find(:rival) => "The two drops have merged!"
-    none => "First off the glass wins the pot."
+    none if game.yours.dabs == 0 => "First off the glass wins the pot."
+    none => "First off the glass wins the pot. A dab of wax speeds a drop, and soap slows it."
   }
 }
 
@@ -57,6 +58,7 @@ pub table refusal_words(refusal: Refusal) -> Str {
   :bet_is_on         => "A bet's a bet."
   :no_drop(:for_you) => "No drop clings near the top."
   :no_drop(:for_her) => "No drop for your sister."
+  :no_dabs           => "No dabs left."
 }
 
 pub fn last_card(game: Match, winner: Player) {

@@ -1,4 +1,7 @@
 // A match against your sister: the sweets and dabs that you each hold, and who has won.
+import ./fingertip
+import ./forces { Coating }
+import ./glass { Glass, Spot }
 import ./race { Outcome, Score }
 
 const sweets_each = 10
@@ -8,6 +11,14 @@ const dabs_each = 5
 pub type Player = you | sister
 
 pub data Hand { sweets: Int = sweets_each, dabs: Int = dabs_each }
+
+// Coats a patch, and pays for it if that changed any cell. Returns whether it did.
+fn Hand.dab(edit self, edit glass: Glass, center: Spot, coating: Coating) -> Bool {
+  if @dabs == 0 or not fingertip.press(edit glass, center, coating) { return false }
+
+  @dabs -= 1
+  true
+}
 
 pub type Stake = Int where 1 <= it <= 3
 
@@ -57,6 +68,10 @@ fn Match.pay(edit self, winner: Player) {
   @prize = replace(edit @pot, 0)
   hand.sweets += @prize
   if hand.sweets == all_sweets { @phase = :won_by(winner) }
+}
+
+pub fn Match.dab(edit self, edit glass: Glass, finger: Spot, coating: Coating) {
+  _ = @yours.dab(edit glass, finger, coating)
 }
 
 pub fn Match.ask(edit self) {

@@ -162,9 +162,10 @@ fn finger_keys(edit app: App) {
     }
   }
 
-  if ui.is_pressed(:char('w'), help: "wax") { app.toggle_smearing(:wax) }
-  if ui.is_pressed(:char('s'), help: "soap") { app.toggle_smearing(:soap) }
-  if ui.is_pressed(:char('e')) { app.toggle_smearing(:bare) }
+  (wax_hint, soap_hint) = if app.game?.yours.dabs == 0 { ("", "") } else { ("wax", "soap") }
+  if ui.is_pressed(:char('w'), help: wax_hint) { app.press_finger(:wax) }
+  if ui.is_pressed(:char('s'), help: soap_hint) { app.press_finger(:soap) }
+  if ui.is_pressed(:char('e')) { app.press_finger(:bare) }
   if ui.is_pressed(:escape) { app.lift_finger() }
 }
 

@@ -122,7 +122,9 @@ pub fn App.tick(edit self) {
   finishers = weather.tick(edit @glass, edit @rng, @speed)
   if edit @race is some(current) and current.outcome is none {
     current.follow(finishers, edit @score)
-    if edit @game is some(game) and current.outcome is some(outcome) { game.settle(outcome) }
+    if edit @game is some(game) {
+      if current.outcome is some(outcome) { game.settle(outcome) } else { game.watch(edit @glass) }
+    }
   }
 
   spec finished = finishers

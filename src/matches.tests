@@ -345,3 +345,129 @@ test "a resize leaves the pot for the next race, and gives no dab back" {
   ride.run_off(:favorite)
   expect ride.sweets() == [14, 6, 0]
 }
+
+const waxed = "Your sister waxed her drop!"
+
+// Puts a marked bead in this row, between two ticks.
+fn Ride.put(edit self, mark: Mark, row: Int) {
+  spots = Mark.all.map(each => {
+    if each == mark { Spot { ..@spot(each), row } } else { @spot(each) }
+  })
+
+  @lay(spots.map(spot => (spot.column, spot.row, 1)))
+  for each in Mark.all { @app.glass.pick(each, spots[Int(each)]) }
+}
+
+fn is_patch(glass: Glass, center: Spot, coating: Coating) -> Bool {
+  cells =
+    [-1, 0, 1].flat_map(across => [(across, -1), (across, 0), (across, 1)]) + [(-2, 0), (2, 0)]
+  cells.all(((across, down)) => {
+    glass.coating_at(at(center.column + across, center.row + down)) == coating
+  })
+}
+
+test "your sister waxes her drop when yours is two rows ahead, once in each race" {
+  var ride = new_match()
+  ride.bet()
+  ride.put(:favorite, 4)
+  ride.wait(200ms)
+  expect ride.app.glass.coatings.is_empty() and ride.dabs() == [5, 5] and ride.news() != waxed
+
+  ride.put(:favorite, 5)
+  ride.wait(50ms)
+  expect is_patch(ride.app.glass, at(22, 3), :wax) and ride.app.glass.coatings.size == 11
+  expect ride.dabs() == [5, 4] and ride.news() == waxed
+
+  for (mark, row) in [(Mark.rival, 8), (:favorite, 12)] {
+    ride.put(mark, row)
+    ride.wait(200ms)
+    expect ride.app.glass.coatings.size == 11 and ride.dabs() == [5, 4]
+  }
+
+  ride.run_off(:favorite)
+  ride.bet(24)
+  expect ride.news() != waxed
+  ride.run_off(:favorite)
+  expect ride.app.glass.coatings.size == 22 and ride.dabs() == [5, 3]
+}
+
+test "she cheats in the very tick that your drop slides two rows below hers" {
+  var ride = new_match()
+  ride.bet()
+  ride.app.glass.catch_rain(ride.spot(:favorite), 150)
+  while ride.spot(:favorite).row < ride.spot(:rival).row + 2 {
+    expect ride.app.glass.coatings.is_empty() and ride.dabs() == [5, 5]
+    ride.wait(50ms)
+  }
+
+  expect is_patch(ride.app.glass, ride.spot(:rival), :wax) and ride.news() == waxed
+}
+
+test "her dab is news for three seconds of the ride, whatever keys are refused" {
+  var ride = new_match()
+  ride.bet()
+  ride.press("p")
+  ride.put(:favorite, 5)
+  ride.wait(1s)
+  expect ride.dabs() == [5, 5]
+
+  ride.press("p")
+  ride.wait(2s)
+  ride.press("p\r")
+  ride.wait(5s)
+  expect ride.news() == waxed and ride.says("A bet's a bet.")
+  ride.press("p")
+  ride.wait(1s)
+  expect ride.news() == waxed
+  ride.wait(50ms)
+  expect ride.news().starts_with("First off the glass wins the pot.")
+}
+
+test "a result or a resize replaces the news of her dab at once" {
+  var ride = new_match()
+  ride.bet()
+  ride.put(:favorite, 18)
+  ride.wait(50ms)
+  expect ride.news() == waxed
+
+  is_resized = each(false, true)
+  if is_resized { ride.resize(80, 25) } else { ride.run_off(:favorite) }
+  expect ride.app.game?.news_ticks != 0
+  expect ride.news().starts_with(if is_resized { "Resized" } else { "Your drop won!" })
+}
+
+test "if her patch is all wax already, her try is free and unannounced, and she has no other" {
+  var ride = new_match()
+  ride.bet()
+  ride.app.finger = ride.spot(:rival)
+  ride.press("w")
+  ride.put(:favorite, 5)
+  ride.wait(50ms)
+  expect ride.dabs() == [4, 5] and ride.news() != waxed
+
+  ride.press("e")
+  ride.wait(200ms)
+  expect ride.dabs() == [3, 5] and ride.app.glass.coatings.is_empty()
+}
+
+test "she has five dabs for the whole match" {
+  var ride = new_match()
+  for count in 1..=6 {
+    ride.bet(5 * count)
+    ride.put(:favorite, 18)
+    ride.wait(50ms)
+    expect (ride.news() == waxed) == (count <= 5) and ride.dabs() == [5, 5 - min(count, 5)]
+    expect ride.patch_size(:wax) == 11 * min(count, 5)
+    ride.run_off(:favorite)
+  }
+}
+
+test "she does nothing in free play, or once a race is over" {
+  var ride = new_match()
+  is_free_play = each(true, false)
+  if is_free_play { ride.press("my\x1b") }
+  ride.bet()
+  if not is_free_play { ride.resize(80, 25) }
+  ride.run_off(:favorite)
+  expect ride.app.glass.coatings.is_empty()
+}

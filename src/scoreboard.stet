@@ -45,6 +45,7 @@ pub fn headline(app: App, game: Match) -> Text {
     some(:tied) => "A dead heat! The pot of {game.pot} stays for the next race.{hint}"
     some(:called_off) => "Resized, so the bet is off. The pot of {game.pot} stays.{hint}"
     some(:abandoned) => opening
+    none if game.news_ticks > 0 => "Your sister waxed her drop!"
     none if app.glass.find(:favorite) == app.glass.find(:rival) => "The two drops have merged!"
     none if game.yours.dabs == 0 => "First off the glass wins the pot."
     none => "First off the glass wins the pot. A dab of wax speeds a drop, and soap slows it."

@@ -3,10 +3,17 @@ import ./fingertip
 import ./forces { Coating }
 import ./glass { Glass, Spot }
 import ./race { Outcome, Score }
+import ./weather
 
 const sweets_each = 10
 pub const all_sweets = 2 * sweets_each
 const dabs_each = 5
+
+// Your sister cheats once your drop is this many rows below hers.
+const worrying_lead = 2
+
+// How long it takes to read that she has.
+const ticks_to_read = 3 * weather.ticks_per_second
 
 pub type Player = you | sister
 
@@ -37,6 +44,10 @@ pub type Match {
   // Just this match's races.
   pub readonly score: Score = Score {},
   pub readonly phase: Phase = :playing,
+  // Whether your sister has had her one try at cheating in this race.
+  pub readonly has_tried: Bool = false,
+  // For how many more ticks of this race her dab is news.
+  pub readonly news_ticks: Size = 0,
 }
 
 pub fn Match.new() -> Match { Match {} }
@@ -50,7 +61,7 @@ pub fn Match.put_in_stakes(edit self) {
   @yours.sweets -= amount
   @hers.sweets -= amount
   @pot += 2 * amount
-  @has_had_bet = true
+  (@has_had_bet, @has_tried, @news_ticks) = (true, false, 0)
 }
 
 // A race's winner takes the pot. If there's none, it stays for the next race.
@@ -72,6 +83,19 @@ fn Match.pay(edit self, winner: Player) {
 
 pub fn Match.dab(edit self, edit glass: Glass, finger: Spot, coating: Coating) {
   _ = @yours.dab(edit glass, finger, coating)
+}
+
+// Your sister looks at the race after each tick that leaves it undecided.
+pub fn Match.watch(edit self, edit glass: Glass) {
+  if @news_ticks > 0 { @news_ticks -= 1 }
+  if @has_tried { return }
+
+  yours = glass.find(:favorite) else panic("an undecided race has your drop")
+  hers = glass.find(:rival) else panic("a match's race has her drop")
+  if yours.row - hers.row < worrying_lead { return }
+
+  @has_tried = true
+  if @hers.dab(edit glass, hers, :wax) { @news_ticks = ticks_to_read }
 }
 
 pub fn Match.ask(edit self) {

@@ -471,3 +471,28 @@ test "she does nothing in free play, or once a race is over" {
   ride.run_off(:favorite)
   expect ride.app.glass.coatings.is_empty()
 }
+
+test "the help card explains the match, fits 80 by 24, and names the keys that work now" {
+  is_in_match = each(false, true)
+  var ride = Ride.new()
+  ride.press(if is_in_match { "m?" } else { "?" })
+  for words in ["How to play", "arrows, hjkl", "~~~", "sets the stake", "Win all 20 sweets!"] {
+    expect ride.says(words)
+  }
+
+  expect not ride.says("…") and not ride.says("┃")  // Nothing is cut off, and nothing scrolls.
+  expect ride.says("smearing") != is_in_match and ride.says("start a match") != is_in_match
+  expect ride.says("use a dab") == is_in_match and ride.says("give up the match") == is_in_match
+}
+
+test "the match can still be read with the help card or the trees open" {
+  (columns, rows) = each((52, 14), (80, 24))
+  var ride = new_match(columns, rows)
+  ride.race("3", :favorite)
+  ride.press("2")
+  ride.bet()
+  (key, title) = each(("?", "How to play"), ("t", "Finisher 1 ★, made of"))
+  ride.press(key)
+  expect ride.says(title) and ride.sweets() == [11, 5, 4] and ride.dabs() == [5, 4]
+  expect ride.stake() == 2
+}

@@ -30,6 +30,12 @@ pub fn sweets(game: Match) -> List<Run> {
 
 pub fn dabs(game: Match) -> List<Run> { pair("Dabs", game.yours.dabs, game.hers.dabs) }
 
+// All the figures together, for where the window is covered.
+pub fn show(game: Match) {
+  ui.styled_text(sweets(game), wraps: false)
+  ui.styled_text(dabs(game), wraps: false)
+}
+
 // The line under the window. Where the pot went comes within the first 51 columns.
 pub fn headline(app: App, game: Match) -> Text {
   if game.phase == :won_by(:sister) and game.hers.sweets < all_sweets {

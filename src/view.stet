@@ -29,6 +29,7 @@ fn quit_key() {
 // The rain waits while this is open, so the list of finishers holds still.
 fn tree_screen(edit app: App, at: Size) {
   trees.in_full(app.finishers.kept[at])
+  if app.game is some(game) { scoreboard.show(game) }
   if ui.is_pressed(:left, help: "earlier") or ui.is_pressed(:char('h')) { app.turn_tree(-1) }
   if ui.is_pressed(:right, help: "later") or ui.is_pressed(:char('l')) { app.turn_tree(1) }
   if ui.is_pressed(:char('t'), help: "back") or ui.is_pressed(:escape) { app.close_trees() }
@@ -102,7 +103,8 @@ fn notice(edit app: App) {
 
 fn help_dialog(edit app: App) {
   ui.dialog("help", "How to play", width: :fixed(66), () => {
-    help.show()
+    if app.game is some(game) { scoreboard.show(game) }
+    help.show(app.game is not none)
     if ui.is_pressed(:escape, help: "close") or ui.is_pressed(:char('?')) {
       app.is_help_open = false
     }

@@ -496,3 +496,16 @@ test "the match can still be read with the help card or the trees open" {
   expect ride.says(title) and ride.sweets() == [11, 5, 4] and ride.dabs() == [5, 4]
   expect ride.stake() == 2
 }
+
+test "winning heaps the card with all 20 sweets, which twinkle, and losing gets none" {
+  winner = each(Mark.all)
+  var ride = new_match(52, 14)
+  for _ in 0..4 { ride.race("3", winner) }
+  (screen, colors) = (ride.screen(), ride.frame().runs())
+  expect screen.count("▸●◂") == if winner is :favorite { 20 } else { 0 }
+  expect ride.says("m plays again, and Esc is free play.") and ride.says("Races: ")
+  expect ride.news().ends_with(" the pot of 2.") and ride.sweets().sorted() == [0, 0, 20]
+
+  ride.wait(200ms)
+  expect ride.screen() == screen and (ride.frame().runs() != colors) == (winner is :favorite)
+}

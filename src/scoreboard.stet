@@ -1,10 +1,10 @@
-// The words of a match: how it stands, and how it ended.
+// The words of a match: how it stands, and why it refused a key.
 import extra/term_ui as ui
 import extra/tui { Run, Style }
 import ./app { App, Refusal }
 import ./drop { Mark }
 import ./picture
-import ./sweets { Match, Player, all_sweets }
+import ./sweets { Match, all_sweets }
 
 fn figure(amount: Int) -> Run { Run { text: "{amount}", style: Style { bold: true } } }
 
@@ -66,16 +66,4 @@ pub table refusal_words(refusal: Refusal) -> Str {
   :no_drop(:for_you) => "No drop clings near the top."
   :no_drop(:for_her) => "No drop for your sister."
   :no_dabs           => "No dabs left."
-}
-
-pub fn last_card(game: Match, winner: Player) {
-  verdict = match winner {
-    :you => "You won the match!"
-    :sister => "Your sister won the match."
-  }
-
-  score = game.score
-  ui.label(verdict, style: Style { bold: true }, align: :center)
-  ui.label("Races: {score.won} won, {score.lost} lost, {score.tied} tied", align: :center)
-  ui.label("m plays again, and Esc is free play.", style: Style { dim: true }, align: :center)
 }

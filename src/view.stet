@@ -4,6 +4,7 @@ import extra/tui { Key, Run, Style }
 import ./app { App }
 import ./forces { Coating }
 import ./help
+import ./last_card
 import ./picture
 import ./scoreboard
 import ./sidebar
@@ -135,8 +136,8 @@ fn give_up_dialog(edit app: App) {
 }
 
 fn last_dialog(edit app: App, winner: Player) {
-  ui.dialog("match over", "Match over", width: :fixed(48), () => {
-    if app.game is some(game) { scoreboard.last_card(game, winner) }
+  ui.dialog("match over", last_card.title(winner), width: :fixed(48), () => {
+    if app.game is some(game) { last_card.show(winner, game.score) }
     if ui.is_pressed(:char('m'), help: "play again") { app.start_match() }
     if ui.is_pressed(:escape, help: "free play") { app.leave_match() }
     quit_key()

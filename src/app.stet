@@ -7,8 +7,8 @@ import ./fingertip
 import ./finishers { Finishers }
 import ./forces { Coating, Speed }
 import ./glass { Glass, Spot, marked, marks_in_sight }
-import ./race { NoDrop, Race, Score }
-import ./sweets { Match, Stake }
+import ./race { NoDrop, Outcome, Race, Score }
+import ./sweets { Hand, Match, Stake, has_lead }
 import ./weather
 
 const speed_step = 10
@@ -57,6 +57,30 @@ pub type App {
   claim every method { is_on(old @race) or @score == old @score }
   claim every method except [bet] { is_on(old @race) or @race?.outcome == (old @race)?.outcome }
 
+  // In a match the finger is never down, nobody races alone, and no bet outlasts the match.
+  claim if @game is some(game) {
+    @smearing is none
+      and if is_on(@race) { not game.is_over() and marked(@glass.drops, :rival) == 1 }
+  }
+
+  // **There's no way out of a match but to its end, and sweets leave the pot only for a race's
+  // winner, once.**
+  claim every method {
+    if old @game is some(before) and not before.is_over() {
+      @game is some(after) and pays_only(decided(old @race, @race), before, after)
+    }
+  }
+
+  // **In a match, wax and soap change only by a paid dab,** and no dab is given back.
+  claim every method {
+    if old @game is some(before) and not before.is_over() {
+      @game is some(after) and pays_for_dabs(before, after, old @glass, @glass, old @finger)
+    }
+  }
+
+  // Only a bet puts sweets in the pot, and only a tick takes them out.
+  claim every method except [bet, tick, start_match, leave_match] { @game?.pot == (old @game)?.pot }
+
 spec fn is_on(bet: Race?) -> Bool { bet is some(current) and current.outcome is none }
 
 // The glass has no size until `fit` gives it one.
@@ -76,8 +100,8 @@ pub fn App.fit(edit self, columns: Size, rows: Size) {
     @race?.outcome == :called_off
   }
 
-  // Not even the first beads fall behind the help card or the trees.
-  claim if old @is_help_open or old @open_tree is not none {
+  // Not even the first beads fall behind a card, a question or the trees.
+  claim if old @is_help_open or old @open_tree is not none or is_held_up(old @game) {
     identical(@glass.drops, old @glass.drops)
   }
 
@@ -97,10 +121,30 @@ pub fn App.tick(edit self) {
   // **The only wind is the car's own.**
   claim before Glass.slide(_, _, _, speed) { speed == old @speed }
 
-  // **The ride stands still while it's paused, or behind the help card or the trees.**
-  claim if old @is_paused or old @is_help_open or old @open_tree is not none {
+  // **The ride stands still while it's paused, or behind a card, a question or the trees.**
+  claim if old @is_paused
+      or old @is_help_open
+      or old @open_tree is not none
+      or is_held_up(old @game) {
     identical(self, old self)
   }
+
+  // **Your sister tries to cheat the first time that your drop is two rows below hers,** and never
+  // again in that race. She needs no luck: if she has a dab, her patch is then all wax.
+  claim if old @game is some(before) and @game is some(after) {
+    is_running = not (old @is_paused
+      or old @is_help_open
+      or old @open_tree is not none
+      or is_held_up(old @game))
+    if is_running and is_on(@race) and not before.has_tried and has_lead(@glass) {
+      after.has_tried and if before.hers.dabs > 0 { is_hers_waxed(@glass) }
+    } else {
+      after.has_tried == before.has_tried and after.hers.dabs == before.hers.dabs
+    }
+  }
+
+  claim @game?.yours.dabs == (old @game)?.yours.dabs
+  claim if old @game is none { identical(@glass.coatings, old @glass.coatings) }
 
   // **A marked drop that leaves the glass decides a bet that's on,** whatever else finishes.
   claim if is_on(old @race) {
@@ -146,8 +190,31 @@ pub fn App.has_bet_on(self) -> Bool { @race is some(current) and current.outcome
 
 // In free play, a new bet calls off one that's undecided.
 pub fn App.bet(edit self) {
-  if @game is not none { return @bet_sweets() }
-  if race.start(edit @glass, @finger) is some(started) { @race = started }
+  // **In a match a bet is final,** and one that's refused moves no sweet and no mark. One that's
+  // made takes the stake from you both, or as much as the poorer of you has.
+  claim if old @game is some(before) {
+    if is_on(old @race) or not is_on(@race) {
+      identical(self, App { ..old self, refusal: @refusal })
+    } else {
+      @game is some(after) and has_staked(before, after)
+    }
+  }
+
+  edit game = @game else {
+    if race.start(edit @glass, @finger) is some(started) { @race = started }
+    return
+  }
+
+  if @race is some(current) and current.outcome is none {
+    @refusal = :bet_is_on
+  } else if game.phase is :playing {
+    @race = race.start_for_sweets(edit @glass, @finger, @speed) catch missing {
+      @refusal = :no_drop(missing)
+      return
+    }
+
+    game.put_in_stakes()
+  }
 }
 
 pub fn App.point_at_contender(edit self) {

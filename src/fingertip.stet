@@ -2,8 +2,33 @@
 import ./forces { Coating }
 import ./glass { Glass, Spot }
 
+pub spec fn covers(center: Spot, spot: Spot) -> Bool {
+  across = spot.column - center.column
+  down = spot.row - center.row
+  (down == 0 and -2 <= across <= 2) or (-1 <= down <= 1 and -1 <= across <= 1)
+}
+
+// The part of the patch that's in sight has this coating, and the rest of the glass is as it was.
+pub spec fn is_pressed(before: Glass, after: Glass, center: Spot, coating: Coating) -> Bool {
+  every spot: Spot {
+    after.coating_at(spot)
+      == if covers(center, spot) and after.contains(spot) {
+        coating
+      } else {
+        before.coating_at(spot)
+      }
+  }
+}
+
+pub spec fn differs(before: Glass, after: Glass) -> Bool {
+  any spot: Spot { after.coating_at(spot) != before.coating_at(spot) }
+}
+
 // Coats a round patch, five columns wide and three rows tall. Returns whether any cell changed.
 pub fn press(edit glass: Glass, center: Spot, coating: Coating) -> Bool {
+  claim is_pressed(old glass, glass, center, coating)
+  claim if result { differs(old glass, glass) } else { identical(glass, old glass) }
+
   var has_changed = false
   for down in -1..=1 {
     half_width = 2 - down.abs()

@@ -381,6 +381,10 @@ pub fn Glass.find(self, mark: Mark) -> Spot? {
     marked(@drops, mark) == 0
   }
 
+  claim every spot, drop in @drops {
+    if drop.has(mark) { result == spot }
+  }
+
   for spot, drop in @drops {
     if drop.has(mark) { return spot }
   }

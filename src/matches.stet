@@ -3,37 +3,108 @@ part of app
 
 pub type Refusal = bet_is_on | no_drop(NoDrop) | no_dabs
 
+spec fn is_held_up(game: Match?) -> Bool { game?.phase is some(:asking) | some(:won_by(_)) }
+
+// The outcome that a bet has just reached, if it has.
+spec fn decided(before: Race?, after: Race?) -> Outcome? {
+  if is_on(before) { after?.outcome } else { none }
+}
+
+// A winner takes the whole pot. Otherwise it doesn't shrink, and neither of you gains on the other.
+spec fn pays_only(outcome: Outcome?, before: Match, after: Match) -> Bool {
+  your_gain = after.yours.sweets - before.yours.sweets
+  her_gain = after.hers.sweets - before.hers.sweets
+  match outcome {
+    some(:won) => your_gain == before.pot and her_gain == 0 and after.pot == 0
+    some(:lost) => her_gain == before.pot and your_gain == 0 and after.pot == 0
+    some(_) => your_gain == 0 and her_gain == 0 and after.pot == before.pot
+    none => your_gain == her_gain and your_gain <= 0 and after.pot >= before.pot
+  }
+}
+
+spec fn has_staked(before: Match, after: Match) -> Bool {
+  amount = min(before.stake, min(before.yours.sweets, before.hers.sweets))
+  after.yours.sweets == before.yours.sweets - amount
+    and after.hers.sweets == before.hers.sweets - amount
+    and not after.has_tried
+}
+
+// Either no dab is used and no coating changes, or one of you pays one dab for one patch that did
+// change: yours under your finger, and hers of wax on her drop.
+spec fn pays_for_dabs(before: Match, after: Match, was: Glass, glass: Glass, finger: Spot) -> Bool {
+  match (before.yours.dabs - after.yours.dabs, before.hers.dabs - after.hers.dabs) {
+    (0, 0) => identical(glass.coatings, was.coatings)
+    (1, 0) => fingertip.differs(was, glass)
+      and any coating: Coating { fingertip.is_pressed(was, glass, finger, coating) }
+    (0, 1) => fingertip.differs(was, glass) and every spot, drop in glass.drops {
+      if drop.has(:rival) { fingertip.is_pressed(was, glass, spot, :wax) }
+    }
+    else => false
+  }
+}
+
+spec fn is_hers_waxed(glass: Glass) -> Bool {
+  every hers, drop in glass.drops {
+    if drop.has(:rival) {
+      every spot: Spot {
+        if fingertip.covers(hers, spot) and glass.contains(spot) { glass.coating_at(spot) is :wax }
+      }
+    }
+  }
+}
+
 // Whether a match's question or its last card is up.
 fn App.is_match_waiting(self) -> Bool { @game is some(game) and game.phase is not :playing }
 
 // A match that isn't over can't be replaced, or it would be a way out of losing.
 pub fn App.start_match(edit self) {
+  // **A match starts even, on clean glass, with no bet on, and moves no water.**
+  claim if old @game is none or (old @game)?.phase is some(:won_by(_)) {
+    @game is some(game)
+      and game.yours == Hand { sweets: 10, dabs: 5 }
+      and game.hers == Hand { sweets: 10, dabs: 5 }
+      and game.stake == 1
+      and game.score == Score {}
+      and game.phase is :playing
+      and not is_on(@race)
+      and every spot: Spot { @glass.coating_at(spot) is :bare }
+  }
+
+  claim identical(@glass.drops, old @glass.drops) and identical(@glass.films, old @glass.films)
+  claim @score == old @score
+
   if @game is some(game) and not game.is_over() { return }
 
   if edit @race is some(current) { current.abandon() }
   @smearing = none
-  for spot in @glass.coatings.keys() { @glass.smear(spot, :bare) }
+  wipe_clean(edit @glass)
   @game = Match.new()
+}
+
+// Takes off all the wax and soap, even what's out of sight.
+fn wipe_clean(edit glass: Glass) {
+  claim every spot: Spot { glass.coating_at(spot) is :bare }
+
+  coated = glass.coatings.keys()
+  for done, spot in coated {
+    invariant every place: Spot {
+      glass.coating_at(place) is :bare or coated[done..].has(place)
+    }
+
+    glass.smear(spot, :bare)
+  }
 }
 
 pub fn App.set_stake(edit self, stake: Stake) {
   if edit @game is some(game) { game.set_stake(stake) }
 }
 
-fn App.bet_sweets(edit self) {
-  if @has_bet_on() {
-    @refusal = :bet_is_on
-  } else if edit @game is some(game) and game.phase is :playing {
-    @race = race.start_for_sweets(edit @glass, @finger, @speed) catch missing {
-      @refusal = :no_drop(missing)
-      return
-    }
-
-    game.put_in_stakes()
-  }
-}
-
 fn App.dab(edit self, coating: Coating) {
+  // If you have a dab, it does coat the patch under your finger.
+  claim if old @game is some(game) and game.yours.dabs > 0 {
+    fingertip.is_pressed(old @glass, @glass, @finger, coating)
+  }
+
   edit game = @game else return
   if game.yours.dabs == 0 { @refusal = :no_dabs } else { game.dab(edit @glass, @finger, coating) }
 }
@@ -47,6 +118,10 @@ pub fn App.go_on(edit self) {
 }
 
 pub fn App.give_up(edit self) {
+  // **Giving up loses the match, and scores nothing.**
+  claim if (old @game)?.phase == :asking { @game?.phase == :won_by(:sister) }
+  claim @score == old @score and @game?.score == (old @game)?.score
+
   edit game = @game else return
   game.give_up()
   if game.is_over() and edit @race is some(current) { current.abandon() }

@@ -46,8 +46,45 @@ pub fn start(edit glass: Glass, finger: Spot) -> Race? {
 
 pub type NoDrop = for_you | for_her
 
+spec fn clings_high(glass: Glass, spot: Spot, speed: Speed) -> Bool {
+  glass.contains(spot) and 3 * spot.row < glass.rows and not glass.is_loose(spot, speed)
+}
+
 // In a match, your drop has to cling in the top third, and it never runs alone.
 pub fn start_for_sweets(edit glass: Glass, finger: Spot, speed: Speed) -> Race {
+  // **You get the nearest drop that clings in the top third,** and she gets another.
+  claim if succeeds {
+    result.outcome is none
+      and marked(glass.drops, :favorite) == 1
+      and marked(glass.drops, :rival) == 1
+      and marks_in_sight(glass)
+  } else {
+    identical(glass, old glass)
+  }
+
+  claim if succeeds {
+    every spot, drop in glass.drops {
+      if drop.has(:favorite) {
+        clings_high(old glass, spot, speed)
+          and not drop.has(:rival)
+          and every other, _ in (old glass).drops {
+            if clings_high(old glass, other, speed) {
+              distance_squared(spot, finger) <= distance_squared(other, finger)
+            }
+          }
+      }
+    }
+  }
+
+  // It's refused only if there's no such pair of drops.
+  claim if fails {
+    every yours, _ in glass.drops {
+      every hers, _ in glass.drops {
+        not (clings_high(glass, yours, speed) and glass.contains(hers) and hers != yours)
+      }
+    }
+  }
+
   favorite = clinging_high(glass, speed).min_by(spot => distance_squared(spot, finger))
     else fail NoDrop.for_you
   rival = rival_for(favorite, glass) else fail NoDrop.for_her
@@ -55,6 +92,17 @@ pub fn start_for_sweets(edit glass: Glass, finger: Spot, speed: Speed) -> Race {
 }
 
 fn mark_drops(edit glass: Glass, favorite: Spot, rival: Spot?) -> Race {
+  proved require glass.drops.has(favorite) and rival != favorite
+
+  claim result.outcome is none and result.picked == glass.drops[favorite].number
+  claim every spot: Spot { glass.drops.has(spot) == (old glass).drops.has(spot) }
+  claim every spot, drop in glass.drops {
+    drop.has(:favorite) == (spot == favorite) and drop.has(:rival) == (rival == spot)
+  }
+
+  claim marked(glass.drops, :favorite) == 1
+  claim if rival is some(spot) and glass.drops.has(spot) { marked(glass.drops, :rival) == 1 }
+
   glass.pick(:favorite, favorite)
   glass.pick(:rival, rival)
   Race { picked: glass.drops[favorite].number }
@@ -106,6 +154,10 @@ table outcome_of(favorite_finished: Bool, rival_finished: Bool) -> Outcome? {
 fn in_sight(glass: Glass) -> List<Spot> { glass.drops.keys().filter(spot => glass.contains(spot)) }
 
 fn clinging_high(glass: Glass, speed: Speed) -> List<Spot> {
+  claim every spot: Spot {
+    result.has(spot) == (glass.drops.has(spot) and clings_high(glass, spot, speed))
+  }
+
   in_sight(glass).filter(spot => 3 * spot.row < glass.rows and not glass.is_loose(spot, speed))
 }
 
@@ -118,6 +170,12 @@ const lane_gap = 12
 
 // She plays fair, and looks for a drop that's as high and as heavy as yours.
 fn rival_for(favorite: Spot, glass: Glass) -> Spot? {
+  claim if result is some(spot) {
+    spot != favorite and glass.drops.has(spot) and glass.contains(spot)
+  } else {
+    every spot, _ in glass.drops { spot == favorite or not glass.contains(spot) }
+  }
+
   volume = glass.drops[favorite].volume
   in_sight(glass).filter(spot => spot != favorite).min_by(spot => {
     8 * (spot.row - favorite.row).abs()

@@ -49,6 +49,30 @@ pub type Match {
   // For how many more ticks of this race her dab is news.
   pub readonly news_ticks: Size = 0,
 }
+  // **No sweet appears or vanishes, and nobody owes any.**
+  claim @yours.sweets + @hers.sweets + @pot == 20
+  claim @yours.sweets >= 0 and @hers.sweets >= 0 and @pot >= 0
+
+  // **Neither of you gets more than five dabs.**
+  claim 0 <= @yours.dabs <= 5 and 0 <= @hers.dabs <= 5
+  claim every method {
+    @yours.dabs <= old @yours.dabs and @hers.dabs <= old @hers.dabs
+  }
+
+  // **Whoever holds all the sweets has won,** and only giving up ends a match any sooner.
+  claim (@phase == :won_by(:you)) == (@yours.sweets == 20)
+  claim if @hers.sweets == 20 { @phase == :won_by(:sister) }
+  claim every method except [give_up] {
+    if @phase == :won_by(:sister) { @hers.sweets == 20 or old @phase == :won_by(:sister) }
+  }
+
+pub spec fn has_lead(glass: Glass) -> Bool {
+  every yours, favorite in glass.drops {
+    every hers, rival in glass.drops {
+      if favorite.has(:favorite) and rival.has(:rival) { yours.row >= hers.row + 2 }
+    }
+  }
+}
 
 pub fn Match.new() -> Match { Match {} }
 
@@ -87,6 +111,8 @@ pub fn Match.dab(edit self, edit glass: Glass, finger: Spot, coating: Coating) {
 
 // Your sister looks at the race after each tick that leaves it undecided.
 pub fn Match.watch(edit self, edit glass: Glass) {
+  claim @has_tried == (old @has_tried or has_lead(glass))
+
   if @news_ticks > 0 { @news_ticks -= 1 }
   if @has_tried { return }
 

@@ -509,3 +509,87 @@ test "winning heaps the card with all 20 sweets, which twinkle, and losing gets 
   ride.wait(200ms)
   expect ride.screen() == screen and (ride.frame().runs() != colors) == (winner is :favorite)
 }
+
+// The sweets as the ticket has them, worked out from the keys and from which drop was pushed.
+data Model {
+  yours: Int = 10,
+  hers: Int = 10,
+  pot: Int = 0,
+  stake: Int = 1,
+  is_racing: Bool = false,
+}
+
+type Move = stake(Stake) | bet | finish(Mark) | tie | resize | dab(Coating) | step | hesitate
+
+test "any match agrees with a plain count of its sweets" (moves: List<Move>) {
+  set_time_limit(120s)
+  var ride = new_match(52, 14), model = Model {}, dabs = 5
+  ride.press("p")
+  for move in moves {
+    coatings = copy ride.app.glass.coatings
+    match move {
+      :stake(stake) => {
+        ride.press("{stake}")
+        model.stake = stake
+      }
+      :bet | :tie => {
+        was_racing = model.is_racing
+        if was_racing {
+          ride.press("f")
+        } else {
+          ride.bet(if move is :tie { touching } else { 20 })
+        }
+
+        amount = if was_racing { 0 } else { min(model.stake, min(model.yours, model.hers)) }
+        model = Model { ..model, yours: model.yours - amount, hers: model.hers - amount }
+        (model.pot, model.is_racing) = (model.pot + 2 * amount, true)
+        if move is :tie and not was_racing {
+          ride.run_while_paused(:favorite)
+          model.is_racing = false
+        }
+      }
+      :finish(mark) => if model.is_racing {
+        ride.run_while_paused(mark)
+        if mark is :favorite { model.yours += model.pot } else { model.hers += model.pot }
+        (model.pot, model.is_racing) = (0, false)
+      }
+      :resize => {
+        ride.resize(52, if ride.app.glass.rows == 10 { 15 } else { 14 })
+        model.is_racing = false
+      }
+      :dab(coating) => {
+        ride.press(["e", "w", "s"][Int(coating)])
+        if ride.app.glass.coatings != coatings { dabs -= 1 }
+      }
+      :step => ride.press("L")
+      :hesitate => ride.press("m\x1b")
+    }
+
+    expect ride.sweets() == [model.yours, model.hers, model.pot] and ride.stake() == model.stake
+    expect dabs >= 0 and ride.dabs() == [dabs, ride.app.game?.hers.dabs else panic("no match")]
+    expect ride.says("You won the match!") == (model.yours == 20)
+    expect ride.says("Your sister won the match.") == (model.hers == 20)
+    if model.yours == 20 or model.hers == 20 { return }
+  }
+}
+
+fn Ride.run_while_paused(edit self, mark: Mark) {
+  @press("p")
+  @run_off(mark)
+  @press("p")
+}
+
+test "a match in real rain comes to an end, and its card has the races that were scored" {
+  set_time_limit(120s)
+  var ride = Ride.new(52, 14, seed: each(1, 2, 3))
+  ride.press("++++m3")
+  while not ride.says("won the match") {
+    if not ride.app.has_bet_on() { ride.press("\t\rw") }
+    ride.wait(500ms)
+    expect ride.sweets().sum() == 20
+  }
+
+  score = ride.app.score
+  expect ride.says("Races: {score.won} won, {score.lost} lost, {score.tied} tied")
+  expect ride.sweets() == if ride.says("You won") { [20, 0, 0] } else { [0, 20, 0] }
+}

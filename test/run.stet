@@ -13,7 +13,7 @@ fn wait_for(terminal: net.Conn, edit screen: tui.Pane, text: Str) {
   }
 }
 
-// Bets on a drop at top speed, waits for a finisher, looks at its tree and quits.
+// Bets on a drop at top speed, waits for a finisher, looks at its tree, gives up a match and quits.
 fn play(columns: tui.Dimension, rows: tui.Dimension) {
   program = settings.program("PROGRAM") else panic("PROGRAM isn't set")
   options = exec.Start {
@@ -33,6 +33,11 @@ fn play(columns: tui.Dimension, rows: tui.Dimension) {
   wait_for(terminal, edit screen, "Finisher ")
   terminal.add("t".bytes)
   wait_for(terminal, edit screen, ", made of ")
+  terminal.add("tm3w".bytes)
+  wait_for(terminal, edit screen, "Sweets: you 10, sis 10  Pot 0  Stake 3")
+  wait_for(terminal, edit screen, "Dabs: you 4, sis 5")
+  terminal.add("my".bytes)
+  wait_for(terminal, edit screen, "Your sister won the match.")
   terminal.add("q".bytes)
 
   // Read to the end, since it can't end while the terminal's buffer is full.

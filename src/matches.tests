@@ -593,3 +593,10 @@ test "a match in real rain comes to an end, and its card has the races that were
   expect ride.says("Races: {score.won} won, {score.lost} lost, {score.tied} tied")
   expect ride.sweets() == if ride.says("You won") { [20, 0, 0] } else { [0, 20, 0] }
 }
+
+test "the words on the window's edge leave its corners, however narrow it is" {
+  var ride = Ride.new(each(20, 30, 52), 8)
+  ride.press(each("", "m"))
+  edge = ride.screen().lines()[5]
+  expect edge.starts_with("╰ ") and edge.ends_with("╯")
+}

@@ -208,12 +208,12 @@ fn window(edit app: App, width: Int) {
     }
 
     ui.canvas((edit frame) => picture.draw(edit frame, app))
-    bottom_edge(app)
+    if rows > 0 { bottom_edge(app, columns) }
   }))
 }
 
 // These words lie on the window's frame, so that they take no room from the glass.
-fn bottom_edge(app: App) {
+fn bottom_edge(app: App, columns: Size) {
   words: List<Run> = if app.game is some(game) {
     scoreboard.sweets(game)
   } else {
@@ -221,5 +221,9 @@ fn bottom_edge(app: App) {
   }
 
   space = Run { text: " " }
-  ui.overlay(:below, () => ui.styled_text([space] + words + [space], wraps: false))
+  ui.overlay(
+    :below,
+    width: :at_most(columns),
+    () => ui.styled_text([space] + words + [space], wraps: false),
+  )
 }

@@ -78,8 +78,12 @@ pub type App {
     }
   }
 
-  // Only a bet puts sweets in the pot, and only a tick takes them out.
-  claim every method except [bet, tick, start_match, leave_match] { @game?.pot == (old @game)?.pot }
+  // Only a bet or a tick moves a sweet, or has any effect on your sister's cheating.
+  claim every method except [bet, tick, start_match, leave_match] {
+    @game?.pot == (old @game)?.pot
+      and @game?.hers.dabs == (old @game)?.hers.dabs
+      and @game?.has_tried == (old @game)?.has_tried
+  }
 
 spec fn is_on(bet: Race?) -> Bool { bet is some(current) and current.outcome is none }
 
@@ -199,6 +203,12 @@ pub fn App.bet(edit self) {
       @game is some(after) and has_staked(before, after)
     }
   }
+
+  claim before race.start_for_sweets(_, finger, speed) {
+    finger == old @finger and speed == old @speed
+  }
+
+  claim if old @game is not none { race.start never called }
 
   edit game = @game else {
     if race.start(edit @glass, @finger) is some(started) { @race = started }

@@ -26,6 +26,7 @@ spec fn has_staked(before: Match, after: Match) -> Bool {
   amount = min(before.stake, min(before.yours.sweets, before.hers.sweets))
   after.yours.sweets == before.yours.sweets - amount
     and after.hers.sweets == before.hers.sweets - amount
+    and after.hers.dabs == before.hers.dabs
     and not after.has_tried
 }
 

@@ -30,8 +30,8 @@ None.
 - In free play, a new bet calls off one that's undecided, and doesn't count as a loss. Scores and
   matches aren't saved.
 - Any change in the glass's size calls off an undecided bet for good, even while paused, and the
-  line under the window says so until the next bet. It scores nothing, both drops keep their marks,
-  and yours still gets its starred tree. A decided bet keeps its result and its line.
+  line under the window says so until the next bet or match. It scores nothing, both drops keep
+  their marks, and yours still gets its starred tree. A decided bet keeps its result and its line.
 - The glass takes the screen's size at the next tick, or once the trees are closed. A resize that's
   undone by then, or that leaves the glass the same size, calls off nothing.
 - Your drop's track is gold from where you picked it, until your next bet.
@@ -57,8 +57,8 @@ None.
   in that smaller number, even if it's none.
 - A bet is refused while a race is undecided, if no drop clings in the top third, or if there's no
   other drop in sight for your sister. Hers may be anywhere, and may be sliding.
-- Why a bet or a dab was refused is said beside the list of keys, until the next key. `A bet's a
-  bet.` also goes when the race ends.
+- Why a bet or a dab was refused is said beside the list of keys, until the next key.
+  `A bet's a bet.` also goes when the race ends.
 - Races count on the score as in free play. The last card counts just that match's races, and none
   that was called off.
 - A dab covers just the part of its patch that's in sight, and is free if it would change no cell.

@@ -2,7 +2,8 @@
 
 The back-seat pastime of betting on raindrops, in a terminal. Drizzle beads on the glass while the
 night goes by. Each bead clings until it's heavy enough to slide, then swallows others and leaves a
-wet track for the next one. Back a drop against your sister's, and cheat with wax and soap.
+wet track for the next one. Back a drop against your sister's, and cheat with wax and soap, or
+play her for sweets.
 
     stet build
     tmp/main             # a new shower
@@ -18,12 +19,24 @@ It looks best at 80 by 24 or more, in a terminal with full color.
 | Enter, or `f` | Bet on the drop nearest your finger. Yours is ★, and your sister's is ◆ |
 | `+`, `-` | Drive faster or slower, from 0 to 120 km/h. The wind bends the races |
 | `t` | See the finishers' trees. Left and Right choose one, and Up and Down scroll it |
+| `m` | Start a match, or give one up |
+| `1`, `2`, `3` | Set the stake in a match |
 | `p`, `?`, `q` | Pause, help, quit |
 
 Wax is slick and takes no trail, so drops let go early and run along it. Soap clings and turns drops
 aside, until a thick trail has wet it. The first marked drop off the glass wins. A resize that
 changes the size of the glass calls the bet off. The ride waits while the help or the trees are
 open.
+
+## A match for sweets
+`m` cleans the glass, and gives you and your sister 10 sweets and 5 dabs each. Whoever holds all 20
+sweets wins.
+
+- A bet takes the nearest drop that clings in the top third, and can't be taken back. You both put
+  the stake in the pot, or as much as the poorer of you has.
+- The race's winner takes the pot. After a tie or a resize, it stays for the next race.
+- `w`, `s` and `e` each wax, soap or wipe one patch, for a dab. One that changes nothing is free.
+- Your sister cheats too. Once in a race, when your drop is two rows ahead, she waxes hers.
 
 ## What's proved
 - **Moving.** A drop slides only when its weight and the wind together beat the grip of the spot
@@ -49,15 +62,28 @@ open.
   is forgotten until there are 500. Which one is forgotten then is only tested.
 - **The bet.** The first marked drop off the glass decides a bet that's on, however many others
   finish with it. Two in one tick tie, and the result is counted once. Which two drops a bet picks
-  is only tested.
+  in free play is only tested.
+- **Sweets.** In a match, yours, hers and the pot add up to 20, and none is negative. Sweets leave
+  the pot only as a race is won, and all of them go to its winner, once. A bet takes the stake from
+  you both, or as much as the poorer has. One that's refused moves no sweet or mark, and one that's
+  undecided can't be replaced. Your drop is the nearest that clings in the top third, and she gets
+  another. Which that is, and that a bet goes ahead whenever it can, is only tested.
+- **Dabs.** You each start with five, and none is given back. In a match, wax and soap change only
+  when one of you pays one dab for one patch, under your finger or on her drop, and a dab that
+  changes no cell is free. She tries at the first tick that leaves a race undecided with your drop
+  two rows below hers, and at no other in that race. If she has a dab, her patch is then all wax.
+- **A match's start and end.** It starts even, on clean glass, with no bet on, and moves no water.
+  Whoever holds all 20 sweets has won. Until then it can't be left or restarted, but only given up,
+  which loses it and scores nothing. The last card's count of races is only tested.
 - **Resizing.** Any change in the glass's size calls off a bet that's on, and leaves the score
   alone. Fitting the glass to the size that it has calls off nothing. A bet that's over keeps its
   result until the next, and never scores again. While one is on, your drop is on the glass and
   neither marked drop is out of sight. That a called-off bet still gets its starred tree is only
   tested.
-- **Waiting.** A tick changes nothing while the ride is paused or the help card or the trees are
-  open. Only a tick slides a drop or dries a trail, and no rain falls behind the card or the trees.
-  That the keys open and close those, and leave the pause as it was, is only tested.
+- **Waiting.** A tick changes nothing while the ride is paused, or behind the help card, the trees,
+  or a match's question or last card. Only a tick slides a drop or dries a trail, and no rain falls
+  behind any of those. That the keys open and close them, and leave the pause as it was, is only
+  tested.
 - **Your track.** Your drop's path starts where you picked it, and has just the spots where it has
   lain since. That the trails there are drawn in gold is only tested.
 
@@ -70,4 +96,5 @@ panic: overflow, indexes and a few lookups are checked at run time.
 - The keys, the seed and the passing lights.
 - All that's drawn. Tests compare each cell of the glass, the sidebar's figures, the headline and
   each row of a tree with the state behind them. Others check what a short or narrow screen keeps,
-  and the hues that a terminal with 256 colors is sent.
+  and the hues that a terminal with 256 colors is sent. A match's figures on the screen are compared
+  with a plain count, over generated play.

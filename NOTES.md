@@ -30,8 +30,8 @@ None.
 - In free play, a new bet calls off one that's undecided, and doesn't count as a loss. Scores and
   matches aren't saved.
 - Any change in the glass's size calls off an undecided bet for good, even while paused, and the
-  line under the window says so until the next bet or match. It scores nothing, both drops keep
-  their marks, and yours still gets its starred tree. A decided bet keeps its result and its line.
+  line under the window says so until the next bet. It scores nothing, both drops keep their marks,
+  and yours still gets its starred tree. A decided bet keeps its result and its line.
 - The glass takes the screen's size at the next tick, or once the trees are closed. A resize that's
   undone by then, or that leaves the glass the same size, calls off nothing.
 - Your drop's track is gold from where you picked it, until your next bet.

@@ -1,7 +1,11 @@
 # Notes
 
 ## Open questions
-None.
+- Should `u` work in a match? Its ticket doesn't mention matches, and rule 10 lets only a paid dab
+  change the glass there. So for now it takes back nothing until you're in free play again.
+- Should a match make `u` forget? The ticket forgets only what's older than 20 strokes, so for now
+  it doesn't. After a match, `u` takes back your dabs and then the strokes from before it, which can
+  bring back wax or soap that the match cleared.
 
 ## Rules that must always hold
 1. A drop moves only when gravity and wind overcome the grip of the glass beneath it.
@@ -15,6 +19,9 @@ None.
 9. In a match, my sweets, hers and the pot always add up to 20, and none is negative. Sweets leave
    the pot only for a race's winner, once.
 10. In a match, wax and soap change only by a paid dab, and neither of us gets more than five.
+11. Taking back a stroke leaves each cell that it changed as it was before that stroke, and changes
+    no other cell.
+12. Taking back a stroke moves no water and no mark.
 
 ## Other rules
 - Of two drops that touch, the larger keeps its place and its number. On a tie, the one that was
@@ -42,6 +49,11 @@ None.
   whatever is beyond the edge stays there, out of sight, and no rain falls on it. A drop there
   neither slides nor merges, though trails there still dry. Growing the screen back merges nothing,
   even if two drops then touch.
+- A stroke is all that one press of `w`, `s` or `e` does, until your finger lifts or you press
+  another of them. One that changed no cell doesn't count, and pushes no other out of the latest 20.
+- `u` restores cells that are out of sight too. It lifts your finger even if there's nothing to take
+  back, and then says `Nothing to take back.` beside the list of keys, until the next key. It does
+  nothing behind the help card or the trees.
 - While it's paused and your finger is smearing, the title says both, and the key that stops each.
   On a narrow screen it leaves out the speed to do so.
 - Before the first finisher, `t` says that no drop has finished, until the next key or a finish.
@@ -64,6 +76,8 @@ None.
 - A dab covers just the part of its patch that's in sight, and is free if it would change no cell.
   With no dabs left, even that one is refused. Dabs are never given back, and what they leave stays
   from race to race, and into free play.
+- `u` says `Nothing to take back.`, and uses up no dab or stroke. Each of your dabs is a stroke,
+  which it can take back once you're in free play again. Your sister's aren't.
 - Your sister tries to cheat once in each race: the first time that a twentieth of a second ends
   with it undecided and your drop two or more rows below hers. She dabs wax centered on her drop. A
   try that changes no cell is still her one try, and isn't announced.

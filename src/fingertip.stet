@@ -24,22 +24,25 @@ pub spec fn differs(before: Glass, after: Glass) -> Bool {
   any spot: Spot { after.coating_at(spot) != before.coating_at(spot) }
 }
 
-// Coats a round patch, five columns wide and three rows tall. Returns whether any cell changed.
-pub fn press(edit glass: Glass, center: Spot, coating: Coating) -> Bool {
-  claim is_pressed(old glass, glass, center, coating)
-  claim if result { differs(old glass, glass) } else { identical(glass, old glass) }
+// The cells that were changed, and what each of them had before.
+pub type Changes = Map<Spot, Coating>
 
-  var has_changed = false
+// Coats a round patch, five columns wide and three rows tall.
+pub fn press(edit glass: Glass, center: Spot, coating: Coating) -> Changes {
+  claim is_pressed(old glass, glass, center, coating)
+  claim if result.is_empty() { identical(glass, old glass) } else { differs(old glass, glass) }
+
+  var changes: Changes = Map()
   for down in -1..=1 {
     half_width = 2 - down.abs()
     for across in -half_width..=half_width {
       spot = Spot { column: center.column + across, row: center.row + down }
       if glass.contains(spot) and glass.coating_at(spot) != coating {
+        changes[spot] = glass.coating_at(spot)
         glass.smear(spot, coating)
-        has_changed = true
       }
     }
   }
 
-  has_changed
+  changes
 }

@@ -1,5 +1,5 @@
 // A match against your sister: the sweets and dabs that you each hold, and who has won.
-import ./fingertip
+import ./fingertip { Changes }
 import ./forces { Coating }
 import ./glass { Glass, Spot }
 import ./race { Outcome, Score }
@@ -19,12 +19,13 @@ pub type Player = you | sister
 
 pub data Hand { sweets: Int = sweets_each, dabs: Int = dabs_each }
 
-// Coats a patch, and pays for it if that changed any cell. Returns whether it did.
-fn Hand.dab(edit self, edit glass: Glass, center: Spot, coating: Coating) -> Bool {
-  if @dabs == 0 or not fingertip.press(edit glass, center, coating) { return false }
+// Coats a patch, and pays for it if that changed any cell.
+fn Hand.dab(edit self, edit glass: Glass, center: Spot, coating: Coating) -> Changes {
+  if @dabs == 0 { return Map() }
 
-  @dabs -= 1
-  true
+  changes = fingertip.press(edit glass, center, coating)
+  if not changes.is_empty() { @dabs -= 1 }
+  changes
 }
 
 pub type Stake = Int where 1 <= it <= 3
@@ -121,7 +122,7 @@ pub fn Match.watch(edit self, edit glass: Glass) {
   if yours.row - hers.row < worrying_lead { return }
 
   @has_tried = true
-  if @hers.dab(edit glass, hers, :wax) { @news_ticks = ticks_to_read }
+  if not @hers.dab(edit glass, hers, :wax).is_empty() { @news_ticks = ticks_to_read }
 }
 
 pub fn Match.ask(edit self) {

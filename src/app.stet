@@ -8,10 +8,13 @@ import ./finishers { Finishers }
 import ./forces { Coating, Speed }
 import ./glass { Glass, Spot, marked, marks_in_sight }
 import ./race { NoDrop, Outcome, Race, Score }
+import ./strokes { Strokes }
 import ./sweets { Hand, Match, Stake, has_lead }
 import ./weather
 
 const speed_step = 10
+
+pub type Refusal = bet_is_on | no_drop(NoDrop) | no_dabs | no_stroke
 
 pub type App {
   pub readonly glass: Glass,
@@ -21,6 +24,7 @@ pub type App {
   pub readonly finger: Spot = Spot { column: 0, row: 0 },
   // What the finger leaves as it moves, or none if it's lifted. `:bare` wipes the glass.
   pub readonly smearing: Coating? = none,
+  pub readonly strokes: Strokes = Strokes.new(),
   pub readonly race: Race? = none,
   pub readonly score: Score = Score {},
   // The match, until its last card is closed, or none in free play.
@@ -30,7 +34,7 @@ pub type App {
   pub readonly open_tree: Size? = none,
   // Whether to say so if there's no tree to open.
   pub has_asked_for_trees: Bool = false,
-  // Why a match didn't let the latest key do its job.
+  // Why the latest key couldn't do its job.
   pub refusal: Refusal? = none,
   pub is_help_open: Bool = false,
   // The colors that the terminal can show.
@@ -268,12 +272,25 @@ pub fn App.move_finger(edit self, across: Int, down: Int) {
 pub fn App.press_finger(edit self, coating: Coating) {
   if @game is not none { return @dab(coating) }
 
+  @strokes.finish()
   @smearing = if @smearing == coating { none } else { coating }
   @smear()
 }
 
-pub fn App.lift_finger(edit self) { @smearing = none }
+pub fn App.lift_finger(edit self) {
+  @smearing = none
+  @strokes.finish()
+}
 
 fn App.smear(edit self) {
-  if @smearing is some(coating) { _ = fingertip.press(edit @glass, @finger, coating) }
+  if @smearing is some(coating) {
+    @strokes.extend(fingertip.press(edit @glass, @finger, coating))
+  }
+}
+
+// Lifts the finger, and takes back the latest stroke. In a match only a paid dab may change wax or
+// soap, so there's nothing that it can take back.
+pub fn App.take_back(edit self) {
+  @lift_finger()
+  if @game is not none or not @strokes.take_back(edit @glass) { @refusal = :no_stroke }
 }

@@ -1,8 +1,6 @@
 // What the player can do in a match. The glass, the finger and the race are those of free play.
 part of app
 
-pub type Refusal = bet_is_on | no_drop(NoDrop) | no_dabs
-
 spec fn is_held_up(game: Match?) -> Bool { game?.phase is some(:asking) | some(:won_by(_)) }
 
 // The outcome that a bet has just reached, if it has.
@@ -77,7 +75,7 @@ pub fn App.start_match(edit self) {
   if @game is some(game) and not game.is_over() { return }
 
   if edit @race is some(current) { current.abandon() }
-  @smearing = none
+  @lift_finger()
   wipe_clean(edit @glass)
   @game = Match.new()
 }

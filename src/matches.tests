@@ -15,12 +15,6 @@ fn Ride.dabs(edit self) -> List<Int> { @figures("Dabs: you", 2) }
 
 fn Ride.stake(edit self) -> Int? { @figures("  Stake", 1).first() }
 
-fn Ride.says(edit self, words: Str) -> Bool { @screen().contains(words) }
-
-fn Ride.water_panel(edit self) -> List<Text> {
-  @screen().lines()[16..21].map(line => line.cut_text("││").1 else panic("no sidebar"))
-}
-
 test "m clears the glass and calls off the bet, but moves no water" {
   var ride = Ride.new()
   ride.press("p\t\rw")
@@ -132,8 +126,6 @@ fn Ride.bet(edit self, gap: Int = 12) {
   @app.finger = at(10, 3)
   @press("\r")
 }
-
-fn Ride.spot(self, mark: Mark) -> Spot { @app.glass.find(mark) else panic("it's off the glass") }
 
 // Makes a marked drop so heavy that it runs, and waits for its finish.
 fn Ride.run_off(edit self, mark: Mark) {

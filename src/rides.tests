@@ -4,6 +4,7 @@ import extra/tui { Frame }
 import ./app { App }
 import ./drop { Mark }
 import ./forces { Coating }
+import ./glass { Spot }
 import ./view
 import ./weather
 
@@ -46,6 +47,18 @@ pub fn Ride.resize(edit self, columns: Int, rows: Int) {
 
 // The line under the window.
 pub fn Ride.news(edit self) -> Text { @screen().lines().reversed()[1] }
+
+pub fn Ride.says(edit self, words: Str) -> Bool { @screen().contains(words) }
+
+pub fn Ride.water_panel(edit self) -> List<Text> {
+  @screen().lines()[16..21].map(line => line.cut_text("││").1 else panic("no sidebar"))
+}
+
+pub fn Ride.spot(self, mark: Mark) -> Spot {
+  @app.glass.find(mark) else panic("it's off the glass")
+}
+
+pub fn Ride.bets_counted(self) -> Int { @app.score.won + @app.score.lost + @app.score.tied }
 
 pub fn Ride.wait_for_finish(edit self, mark: Mark) {
   while @app.glass.find(mark) is not none { @wait(tick) }

@@ -1,7 +1,7 @@
-// The words of a match: how it stands, and why it refused a key.
+// The words of a match: how it stands, and where the pot went.
 import extra/term_ui as ui
 import extra/tui { Run, Style }
-import ./app { App, Refusal }
+import ./app { App }
 import ./drop { Mark }
 import ./picture
 import ./sweets { Match, all_sweets }
@@ -59,11 +59,3 @@ pub fn headline(app: App, game: Match) -> Text {
 }
 
 const opening = "Tab finds a drop, 1 2 3 set the stake, Enter bets. Win all 20 sweets!"
-
-// Each of these fits beside the dabs in 52 columns.
-pub table refusal_words(refusal: Refusal) -> Str {
-  :bet_is_on         => "A bet's a bet."
-  :no_drop(:for_you) => "No drop clings near the top."
-  :no_drop(:for_her) => "No drop for your sister."
-  :no_dabs           => "No dabs left."
-}

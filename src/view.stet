@@ -1,7 +1,7 @@
 // What the screen shows, and what each key does.
 import extra/term_ui as ui
 import extra/tui { Key, Run, Style }
-import ./app { App }
+import ./app { App, Refusal }
 import ./forces { Coating }
 import ./help
 import ./last_card
@@ -90,7 +90,16 @@ fn notice_words(app: App) -> Str? {
 
   refusal = try app.refusal
   if refusal is :bet_is_on and not app.has_bet_on() { return none }
-  scoreboard.refusal_words(refusal)
+  refusal_words(refusal)
+}
+
+// Each of these fits beside a match's dabs in 52 columns.
+table refusal_words(refusal: Refusal) -> Str {
+  :bet_is_on         => "A bet's a bet."
+  :no_drop(:for_you) => "No drop clings near the top."
+  :no_drop(:for_her) => "No drop for your sister."
+  :no_dabs           => "No dabs left."
+  :no_stroke         => "Nothing to take back."
 }
 
 // This goes beside the list of keys, since the line under the window is the bet's.
@@ -170,6 +179,7 @@ fn finger_keys(edit app: App) {
   if ui.is_pressed(:char('s'), help: soap_hint) { app.press_finger(:soap) }
   if ui.is_pressed(:char('e')) { app.press_finger(:bare) }
   if ui.is_pressed(:escape) { app.lift_finger() }
+  if ui.is_pressed(:char('u')) { app.take_back() }
 }
 
 table title(is_paused: Bool, smearing: Coating?) -> Str {

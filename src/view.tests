@@ -368,8 +368,6 @@ test "the rain's beat follows the size of the glass" {
 
 const called_off = "Resized, so the bet is off. Tab finds another."
 
-fn Ride.bets_counted(self) -> Int { @app.score.won + @app.score.lost + @app.score.tied }
-
 test "hiding your sister's drop calls the bet off, and yours still gets its starred tree" {
   var ride = Ride.new(120, 30, seed: 4)
   ride.press("p\t\t\t\t\t\r")

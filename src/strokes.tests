@@ -1,0 +1,148 @@
+// These tests paint by the keys, and take it back with u.
+import ./drop { Mark }
+import ./rides { Ride }
+
+const left = "\x1b[D"
+const right = "\x1b[C"
+const down = "\x1b[B"
+const escape = "\x1b"
+const nothing = "Nothing to take back."
+
+fn paused_ride() -> Ride {
+  var ride = Ride.new()
+  ride.press("p")
+  ride
+}
+
+fn Ride.wax_and_soap(self) -> (Int, Int) { (@patch_size(:wax), @patch_size(:soap)) }
+
+test "u takes back a stroke, and says so when there's none, until the next key" {
+  var ride = paused_ride()
+  ride.press("w{right}{right}w")
+  expect ride.wax_and_soap() == (17, 0)
+
+  (finger, drops, water) = (ride.app.finger, copy ride.app.glass.drops, ride.water_panel())
+  ride.press("u")
+  expect ride.wax_and_soap() == (0, 0) and ride.app.finger == finger and not ride.says(nothing)
+  expect ride.app.glass.drops == drops and ride.water_panel() == water
+
+  ride.press("u")
+  ride.wait(5s)
+  expect ride.screen().lines()[23].starts_with("{nothing}  ? all keys  q quit")
+  ride.press(left)
+  expect not ride.says(nothing)
+}
+
+test "another of w, s and e starts a new stroke, and u lifts the finger" {
+  var ride = paused_ride()
+  ride.press("w{right}se")
+  expect ride.wax_and_soap() == (3, 0) and ride.says("wiping")
+  ride.press("u")
+  expect ride.wax_and_soap() == (3, 11) and not ride.says("wiping")
+
+  glass = copy ride.app.glass
+  ride.press(down)
+  expect ride.app.glass == glass
+  ride.press("u")
+  expect ride.wax_and_soap() == (14, 0)
+  ride.press("u")
+  expect ride.app.glass.coatings.is_empty()
+}
+
+test "a cell that a stroke crosses twice gets back what it had before the stroke" {
+  var ride = paused_ride()
+  ride.press("s{escape}")
+  soaped = copy ride.app.glass.coatings
+  ride.press("w{right}{left}{escape}")
+  expect ride.wax_and_soap() == (14, 0)
+  ride.press("u")
+  expect ride.wax_and_soap() == (0, 11) and ride.app.glass.coatings == soaped
+}
+
+test "a stroke that changed no cell doesn't count" {
+  var ride = paused_ride()
+  ride.press("wwww")
+  expect ride.wax_and_soap() == (11, 0)
+  ride.press("u")
+  expect ride.app.glass.coatings.is_empty() and not ride.says(nothing)
+  ride.press("u")
+  expect ride.says(nothing)
+}
+
+test "u goes back through the latest 20 strokes, and empty ones push none out" {
+  var ride = paused_ride()
+  ride.press("ws".repeat(10) + "w" + each("", "wwww"))
+  ride.press("u")
+  expect ride.wax_and_soap() == (0, 11)
+  ride.press("u".repeat(19))
+  expect ride.wax_and_soap() == (11, 0) and not ride.says(nothing)
+  ride.press("u")
+  expect ride.wax_and_soap() == (11, 0) and ride.says(nothing)
+}
+
+test "u lifts the finger even if there's nothing to take back" {
+  var ride = paused_ride()
+  ride.press("eu")
+  expect ride.says(nothing) and ride.says("Paused (p to go on)")
+}
+
+test "u restores cells that are out of sight" {
+  var ride = paused_ride()
+  ride.press("JJJw{escape}")
+  expect ride.wax_and_soap() == (8, 0)
+  ride.resize(80, 20)
+  expect ride.app.glass.coatings.all((spot, _) => not ride.app.glass.contains(spot))
+  ride.press("u")
+  ride.resize(80, 24)
+  expect ride.app.glass.coatings.is_empty()
+}
+
+test "u in a race takes back the wax and nothing else, and the race is scored once" {
+  var ride = Ride.new()
+  ride.press("p\t\rwp")
+  while ride.app.glass.coating_at(ride.spot(:favorite)) is :wax { ride.wait(50ms) }
+  ride.press("p")
+  (before, water) = (copy ride.app, ride.water_panel())
+  expect ride.wax_and_soap() == (11, 0) and before.has_bet_on() and before.glass.path.size > 1
+
+  ride.press("u")
+  glass = copy ride.app.glass
+  expect glass.coatings.is_empty() and ride.water_panel() == water
+  expect glass.drops == before.glass.drops and glass.films == before.glass.films
+  expect glass.path == before.glass.path and ride.app.race == before.race
+  expect ride.says("You 0, sis 0, tied 0")
+
+  ride.press("p")
+  for mark in Mark.all { ride.wait_for_finish(mark) }
+  expect ride.bets_counted() == 1
+}
+
+test "u works while the ride runs" {
+  var ride = Ride.new()
+  ride.press("sL")
+  ride.wait(1s)
+  ride.press("Ju")
+  expect ride.app.glass.coatings.is_empty() and not ride.app.is_paused
+}
+
+test "u does nothing behind the help card or the trees, and the stroke goes on after them" {
+  var ride = Ride.new()
+  while ride.app.finishers.kept.is_empty() { ride.wait(50ms) }
+  ride.press("pw" + each("?", "t"))
+  screen = ride.screen()
+  ride.press("u")
+  expect ride.screen() == screen
+  ride.press(escape)
+  ride.press(right)
+  expect ride.wax_and_soap() == (14, 0)
+  ride.press("u")
+  expect ride.app.glass.coatings.is_empty()
+}
+
+test "in a match, u takes back neither a dab nor a stroke from before it" {
+  var ride = Ride.new(each(52, 80), 24)
+  ride.press("pswm" + each("", "w"))
+  before = copy ride.app
+  ride.press("u")
+  expect ride.says(nothing) and ride.app.glass == before.glass and ride.app.game == before.game
+}

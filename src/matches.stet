@@ -105,7 +105,13 @@ fn App.dab(edit self, coating: Coating) {
   }
 
   edit game = @game else return
-  if game.yours.dabs == 0 { @refusal = :no_dabs } else { game.dab(edit @glass, @finger, coating) }
+  if game.yours.dabs == 0 {
+    @refusal = :no_dabs
+    return
+  }
+
+  @strokes.extend(game.dab(edit @glass, @finger, coating))
+  @strokes.finish()
 }
 
 pub fn App.ask_to_give_up(edit self) {

@@ -454,6 +454,16 @@ test "she has five dabs for the whole match" {
   }
 }
 
+test "u can't take back her dab, even once the match is over" {
+  var ride = new_match()
+  ride.bet()
+  ride.put(:favorite, 5)
+  ride.wait(50ms)
+  ride.press(each("", "my\x1b"))
+  ride.press("u")
+  expect ride.says("Nothing to take back.") and is_patch(ride.app.glass, at(22, 3), :wax)
+}
+
 test "she does nothing in free play, or once a race is over" {
   var ride = new_match()
   is_free_play = each(true, false)

@@ -106,8 +106,8 @@ fn Match.pay(edit self, winner: Player) {
   if hand.sweets == all_sweets { @phase = :won_by(winner) }
 }
 
-pub fn Match.dab(edit self, edit glass: Glass, finger: Spot, coating: Coating) {
-  _ = @yours.dab(edit glass, finger, coating)
+pub fn Match.dab(edit self, edit glass: Glass, finger: Spot, coating: Coating) -> Changes {
+  @yours.dab(edit glass, finger, coating)
 }
 
 // Your sister looks at the race after each tick that leaves it undecided.

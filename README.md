@@ -15,6 +15,7 @@ It looks best at 80 by 24 or more, in a terminal with full color.
 |-|-|
 | arrows, or `h` `j` `k` `l` | Move your finger, five times as far with Shift |
 | `w`, `s`, `e` | Smear wax, smear soap or wipe, wherever the finger goes. The same key or Esc stops |
+| `u` | Lift your finger and take back its latest stroke, through the latest 20 |
 | Tab | Point at a heavy drop near the top |
 | Enter, or `f` | Bet on the drop nearest your finger. Yours is ★, and your sister's is ◆ |
 | `+`, `-` | Drive faster or slower, from 0 to 120 km/h. The wind bends the races |
@@ -28,6 +29,10 @@ aside, until a thick trail has wet it. The first marked drop off the glass wins.
 changes the size of the glass calls the bet off. The ride waits while the help or the trees are
 open.
 
+A stroke is all that one press of `w`, `s` or `e` does to the glass, until your finger lifts or you
+press another of them. Taking it back restores the wax and soap, but the drops stay where they got
+to. There's no redo.
+
 ## A match for sweets
 `m` cleans the glass, and gives you and your sister 10 sweets and 5 dabs each. Whoever holds all 20
 sweets wins.
@@ -36,6 +41,7 @@ sweets wins.
   the stake in the pot, or as much as the poorer of you has.
 - The race's winner takes the pot. After a tie or a resize, it stays for the next race.
 - `w`, `s` and `e` each wax, soap or wipe one patch, for a dab. One that changes nothing is free.
+  `u` takes nothing back until you're in free play again.
 - Your sister cheats too. Once in a race, when your drop is two rows ahead, she waxes hers.
 
 ## What's proved

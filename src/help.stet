@@ -4,12 +4,13 @@ import extra/tui { Run, Style }
 
 const free_play_keys: List<(Text, Text)> = [
   ("w  s  e", "start or stop smearing wax or soap, or wiping"),
+  ("u", "take back a stroke, through your latest 20"),
   ("Enter, f", "bet on the drop nearest your finger"),
   ("m", "start a match against your sister"),
 ]
 
 const match_keys: List<(Text, Text)> = [
-  ("w  s  e", "use a dab to wax, soap or wipe one patch"),
+  ("w  s  e", "use a dab to wax, soap or wipe (u won't undo it)"),
   ("Enter, f", "bet on the nearest drop that clings up high"),
   ("m", "give up the match"),
 ]

@@ -159,3 +159,21 @@ test "after a match, u takes back each of your dabs, and then the strokes from b
   ride.press("u")
   expect ride.says(nothing)
 }
+
+test "the help card names u, and still leaves the list of keys in sight at 80 by 24" {
+  (keys, words) = each(("?", " u             take back a stroke"), ("m?", "(u won't undo it)"))
+  var ride = paused_ride()
+  ride.press(keys)
+  expect ride.says(words) and ride.says("How to play") and ride.says("Win all 20 sweets!")
+  expect not ride.says("…") and not ride.says("┃")  // Nothing is cut off, and nothing scrolls.
+  expect ride.screen().lines()[23].contains("close")
+}
+
+test "u behind the help card is lost, and works once the card is closed" {
+  var ride = paused_ride()
+  ride.press("w{escape}")
+  ride.press("?u{escape}")
+  expect ride.wax_and_soap() == (11, 0) and not ride.says("How to play")
+  ride.press("u")
+  expect ride.app.glass.coatings.is_empty()
+}

@@ -1,5 +1,7 @@
 // These tests paint by the keys, and take it back with u.
 import ./drop { Mark }
+import ./forces { Coating }
+import ./glass { Spot }
 import ./rides { Ride }
 
 const left = "\x1b[D"
@@ -176,4 +178,56 @@ test "u behind the help card is lost, and works once the card is closed" {
   expect ride.wax_and_soap() == (11, 0) and not ride.says("How to play")
   ride.press("u")
   expect ride.app.glass.coatings.is_empty()
+}
+
+// The ticket's strokes, as whole pictures of the wax and soap before and after each.
+type Picture = Map<Spot, Coating>
+data Stroke { before: Picture, after: Picture }
+
+type Height = Int where 5 <= it <= 12
+type Move = press(Coating) | step(u8) | lift | point | wait | resize(Height) | switch_play | undo
+
+test "any painting is taken back as pictures of the glass say" (moves: List<Move>) {
+  set_time_limit(120s)
+  var ride = Ride.new(40, 9), painted = List<Stroke>(), is_new_stroke = true
+  for move in moves + List.filled(3, Move.undo) {
+    before = copy ride.app.glass.coatings
+    match move {
+      :press(coating) => {
+        ride.press(["e", "w", "s"][Int(coating)])
+        is_new_stroke = true
+      }
+      :step(choice) => ride.press(["h", "j", "k", "l", "H", "J", "K", "L"][choice % 8])
+      :lift => ride.press(escape)
+      :point => ride.press("\t")
+      :wait => ride.wait(100ms)
+      :resize(rows) => ride.resize(4 * rows, rows)
+      :switch_play => ride.press(if ride.app.game is none { "m" } else { "my{escape}" })
+      :undo => {
+        latest = if ride.app.game is none { painted.pop() } else { none }
+        ride.press("u")
+        expect (ride.app.refusal == :no_stroke) == (latest is none) and ride.app.smearing is none
+        expect ride.app.glass.coatings
+          == if latest is some(stroke) { without(stroke, before) } else { before }
+      }
+    }
+
+    after = copy ride.app.glass.coatings
+    if move is :undo | :switch_play or after == before { continue }
+
+    if is_new_stroke { painted.push(Stroke { before, after }) }
+    painted[painted.size - 1].after = after
+    if painted.size > 20 { painted.remove(0) }
+    is_new_stroke = false
+  }
+}
+
+fn without(stroke: Stroke, take picture: Picture) -> Picture {
+  for spot in stroke.before.keys() + stroke.after.keys() {
+    had = stroke.before.get(spot)
+    if had == stroke.after.get(spot) { continue }
+    if had is some(coating) { picture[spot] = coating } else { picture.swap_remove(spot) }
+  }
+
+  picture
 }

@@ -13,7 +13,8 @@ fn wait_for(terminal: net.Conn, edit screen: tui.Pane, text: Str) {
   }
 }
 
-// Bets on a drop at top speed, waits for a finisher, looks at its tree, gives up a match and quits.
+// Bets on a drop at top speed, waits for a finisher, takes back some wax, looks at the finisher's
+// tree, gives up a match and quits.
 fn play(columns: tui.Dimension, rows: tui.Dimension) {
   program = settings.program("PROGRAM") else panic("PROGRAM isn't set")
   options = exec.Start {
@@ -31,6 +32,8 @@ fn play(columns: tui.Dimension, rows: tui.Dimension) {
   terminal.add("++++++++\t\rw".bytes)
   wait_for(terminal, edit screen, "120 km/h ─ Smearing wax")
   wait_for(terminal, edit screen, "Finisher ")
+  terminal.add("LLJuu".bytes)
+  wait_for(terminal, edit screen, "Nothing to take back.")
   terminal.add("t".bytes)
   wait_for(terminal, edit screen, ", made of ")
   terminal.add("tm3w".bytes)

@@ -8,7 +8,7 @@ import ./finishers { Finishers }
 import ./forces { Coating, Speed }
 import ./glass { Glass, Spot, marked, marks_in_sight }
 import ./race { NoDrop, Outcome, Race, Score }
-import ./strokes { Strokes }
+import ./strokes { Strokes, has_ended, is_added, is_taken_back }
 import ./sweets { Hand, Match, Stake, has_lead }
 import ./weather
 
@@ -87,6 +87,21 @@ pub type App {
     @game?.pot == (old @game)?.pot
       and @game?.hers.dabs == (old @game)?.hers.dabs
       and @game?.has_tried == (old @game)?.has_tried
+  }
+
+  // A stroke ends when the finger lifts, and only the finger adds to the strokes or takes one back.
+  claim if @smearing is none { @strokes.current.is_empty() }
+  claim every method except [move_finger, press_finger, smear, dab, take_back] {
+    if @smearing is none and old @smearing is not none {
+      has_ended(old @strokes, @strokes)
+    } else {
+      identical(@strokes, old @strokes)
+    }
+  }
+
+  // In free play, nothing else changes wax or soap behind a stroke's back.
+  claim every method except [move_finger, press_finger, smear, take_back] {
+    if @game is none { identical(@glass.coatings, old @glass.coatings) }
   }
 
 spec fn is_on(bet: Race?) -> Bool { bet is some(current) and current.outcome is none }
@@ -263,6 +278,14 @@ fn App.on_glass(self, spot: Spot) -> Spot {
 }
 
 pub fn App.move_finger(edit self, across: Int, down: Int) {
+  // **A stroke keeps what each cell had before the stroke first changed it,** and no other cell.
+  claim every spot: Spot {
+    @strokes.current.get(spot)
+      == ((old @strokes).current.get(spot) else fingertip.replaced(old @glass, @glass, spot))
+  }
+
+  claim identical(@strokes.finished, (old @strokes).finished)
+
   @finger = @on_glass(Spot { column: @finger.column + across, row: @finger.row + down })
   @smear()
 }
@@ -270,6 +293,18 @@ pub fn App.move_finger(edit self, across: Int, down: Int) {
 // Presses the finger to the glass with this coating, or lifts it if it's already smearing that. In
 // a match it only dabs.
 pub fn App.press_finger(edit self, coating: Coating) {
+  // **Each press ends one stroke, and the next starts from the glass as it is.** A dab is a whole
+  // one.
+  claim if @game is none {
+    is_added((old @strokes).finished, (old @strokes).current, @strokes.finished)
+      and fingertip.records(@strokes.current, old @glass, @glass)
+  } else {
+    any dab: fingertip.Changes {
+      fingertip.records(dab, old @glass, @glass)
+        and is_added((old @strokes).finished, dab, @strokes.finished)
+    }
+  }
+
   if @game is not none { return @dab(coating) }
 
   @strokes.finish()
@@ -291,6 +326,37 @@ fn App.smear(edit self) {
 // Lifts the finger, and takes back the latest stroke. In a match only a paid dab may change wax or
 // soap, so there's nothing that it can take back.
 pub fn App.take_back(edit self) {
+  // **Each cell that the latest stroke changed is as it was before, and no other cell changes.**
+  claim if @game is none and strokes.latest(old @strokes) is some(stroke) {
+    is_taken_back(stroke, old @glass, @glass) and @refusal == old @refusal
+  } else {
+    identical(@glass, old @glass) and identical(@strokes, old @strokes) and @refusal == :no_stroke
+  }
+
+  // The strokes before it are next, back to the oldest of the latest 20.
+  claim if @game is none and strokes.latest(old @strokes) is not none {
+    before = (old @strokes).finished
+    identical(
+      @strokes.finished[..],
+      if (old @strokes).current.is_empty() {
+        before[..before.size - 1]
+      } else {
+        before[max(before.size - 19, 0)..]
+      },
+    )
+  }
+
+  // **It moves no water and no mark.** It lifts the finger, and leaves the rest of the ride alone.
+  claim identical(@glass.drops, old @glass.drops) and identical(@glass.films, old @glass.films)
+  claim identical(@glass.path, old @glass.path) and @glass.ledger == old @glass.ledger
+  claim identical(self, App {
+    ..old self,
+    glass: @glass,
+    strokes: @strokes,
+    smearing: none,
+    refusal: @refusal,
+  })
+
   @lift_finger()
   if @game is not none or not @strokes.take_back(edit @glass) { @refusal = :no_stroke }
 }

@@ -27,15 +27,33 @@ pub spec fn differs(before: Glass, after: Glass) -> Bool {
 // The cells that were changed, and what each of them had before.
 pub type Changes = Map<Spot, Coating>
 
+// These are just the cells that differ, each with what it had before.
+pub spec fn records(changes: Changes, before: Glass, after: Glass) -> Bool {
+  every spot: Spot { changes.get(spot) == replaced(before, after, spot) }
+}
+
+pub spec fn replaced(before: Glass, after: Glass, spot: Spot) -> Coating? {
+  if after.coating_at(spot) == before.coating_at(spot) { none } else { before.coating_at(spot) }
+}
+
 // Coats a round patch, five columns wide and three rows tall.
 pub fn press(edit glass: Glass, center: Spot, coating: Coating) -> Changes {
   claim is_pressed(old glass, glass, center, coating)
+  claim records(result, old glass, glass)
   claim if result.is_empty() { identical(glass, old glass) } else { differs(old glass, glass) }
 
   var changes: Changes = Map()
   for down in -1..=1 {
+    invariant records(changes, old glass, glass)
+    invariant is_pressed_up_to(old glass, glass, center, coating, down, -2)
+    invariant if changes.is_empty() { identical(glass, old glass) }
+
     half_width = 2 - down.abs()
     for across in -half_width..=half_width {
+      invariant records(changes, old glass, glass)
+      invariant is_pressed_up_to(old glass, glass, center, coating, down, across)
+      invariant if changes.is_empty() { identical(glass, old glass) }
+
       spot = Spot { column: center.column + across, row: center.row + down }
       if glass.contains(spot) and glass.coating_at(spot) != coating {
         changes[spot] = glass.coating_at(spot)
@@ -45,4 +63,25 @@ pub fn press(edit glass: Glass, center: Spot, coating: Coating) -> Changes {
   }
 
   changes
+}
+
+// The same as `is_pressed`, for the cells that are read before this one.
+spec fn is_pressed_up_to(
+  before: Glass,
+  after: Glass,
+  center: Spot,
+  coating: Coating,
+  down: Int,
+  across: Int,
+) -> Bool {
+  every spot: Spot {
+    row = center.row + down
+    is_done = spot.row < row or (spot.row == row and spot.column < center.column + across)
+    after.coating_at(spot)
+      == if is_done and covers(center, spot) and after.contains(spot) {
+        coating
+      } else {
+        before.coating_at(spot)
+      }
+  }
 }

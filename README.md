@@ -90,6 +90,12 @@ sweets wins.
   or a match's question or last card. Only a tick slides a drop or dries a trail, and no rain falls
   behind any of those. That the keys open and close them, and leave the pause as it was, is only
   tested.
+- **Taking back.** A stroke keeps just the cells that it changed, with what each had before it, in
+  sight or not. In free play, taking it back restores those cells and changes no other, and the
+  stroke before it is next, through the latest 20. One that changed no cell doesn't count. Taking
+  back lifts your finger without moving it, and leaves the water, the marks, the bet and the score
+  alone. In a match it changes no cell. Which keys lift the finger, and that `u` does nothing behind
+  the help card or the trees, is only tested.
 - **Your track.** Your drop's path starts where you picked it, and has just the spots where it has
   lain since. That the trails there are drawn in gold is only tested.
 

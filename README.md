@@ -45,10 +45,12 @@ sweets wins.
 - Your sister cheats too. Once in a race, when your drop is two rows ahead, she waxes hers.
 
 ## What's proved
+A tick is one step of the ride, a twentieth of a second. A mark is your ★ or your sister's ◆.
+
 - **Moving.** A drop slides only when its weight and the wind together beat the grip of the spot
-  that it's on. The wind is that of the car's own speed, and there's none when it's parked. A dry
-  spot has its coating's full grip, and a soaked one its wet grip, plus some for dirt. The figures
-  for wind and grip, and the grip of glass that's partly wet, are only tested.
+  that it's on. The wind is that of the car's own speed, and there's none when it's parked. Bare
+  glass, wax and soap each have one grip when dry and one when soaked, and dirt adds some. The
+  figures for wind and grip, and the grip of glass that's partly wet, are only tested.
 - **Where it goes.** A sliding drop goes one cell, and a raindrop lands where it falls. There it
   joins the drops in sight that it touches, one after another until it touches no more, and each
   time the larger keeps its place and its number. No other drop changes. Which way a drop heads and
@@ -64,48 +66,49 @@ sweets wins.
   every raindrop that was in a marked drop stays in it, on the glass or as a finisher.
 - **Trees.** Every raindrop goes into just one tree, and stays in one until it leaves the glass in a
   finisher's. At every branch, a drop's volume is what it fell as, plus what it absorbed, minus its
-  trail. All the water that has run off is in finishers that were given a tree, and none of those
-  is forgotten until there are 500. Which one is forgotten then is only tested.
+  trail. Every finisher gets a tree, and none is forgotten until there are 500. Which one is
+  forgotten then is only tested.
 - **The bet.** The first marked drop off the glass decides a bet that's on, however many others
   finish with it. Two in one tick tie, and the result is counted once. Which two drops a bet picks
   in free play is only tested.
 - **Sweets.** In a match, yours, hers and the pot add up to 20, and none is negative. Sweets leave
   the pot only as a race is won, and all of them go to its winner, once. A bet takes the stake from
-  you both, or as much as the poorer has. One that's refused moves no sweet or mark, and one that's
-  undecided can't be replaced. Your drop is the nearest that clings in the top third, and she gets
-  another. Which that is, and that a bet goes ahead whenever it can, is only tested.
+  you both, or as much as the poorer has. A refused bet moves no sweet or mark, and an undecided one
+  can't be replaced. Your drop is one that clings in the top third, and she gets another. That yours
+  is the nearest to your finger, which one she gets, and that a bet goes ahead whenever it can, are
+  only tested.
 - **Dabs.** You each start with five, and none is given back. In a match, wax and soap change only
   when one of you pays one dab for one patch, under your finger or on her drop, and a dab that
-  changes no cell is free. She tries at the first tick that leaves a race undecided with your drop
-  two rows below hers, and at no other in that race. If she has a dab, her patch is then all wax.
+  changes no cell is free. Your sister tries to cheat just once in a race, the first time that a
+  tick leaves it undecided with your drop two or more rows below hers. If she has a dab, the patch
+  around her drop is then all wax.
 - **A match's start and end.** It starts even, on clean glass, with no bet on, and moves no water.
   Whoever holds all 20 sweets has won. Until then it can't be left or restarted, but only given up,
   which loses it and scores nothing. The last card's count of races is only tested.
 - **Resizing.** Any change in the glass's size calls off a bet that's on, and leaves the score
-  alone. Fitting the glass to the size that it has calls off nothing. A bet that's over keeps its
-  result until the next, and never scores again. While one is on, your drop is on the glass and
-  neither marked drop is out of sight. That a called-off bet still gets its starred tree is only
-  tested.
+  alone. A bet that's over keeps its result until the next, and never scores again. While one is on,
+  your drop is on the glass and neither marked drop is out of sight. That a bet survives a resize
+  which keeps the glass's size, and that a called-off bet gets its starred tree, are only tested.
 - **Waiting.** A tick changes nothing while the ride is paused, or behind the help card, the trees,
   or a match's question or last card. Only a tick slides a drop or dries a trail, and no rain falls
-  behind any of those. That the keys open and close them, and leave the pause as it was, is only
-  tested.
-- **Taking back.** A stroke keeps just the cells that it changed, with what each had before it, in
-  sight or not. In free play, taking it back restores those cells and changes no other, and the
-  stroke before it is next, through the latest 20. One that changed no cell doesn't count. Taking
-  back lifts your finger without moving it, and leaves the water, the marks, the bet and the score
-  alone. In a match it changes no cell. Which keys lift the finger, and that `u` does nothing behind
-  the help card or the trees, is only tested.
+  behind a card, the question or the trees.
+- **Taking back.** In free play, taking back a stroke gives each cell that it changed what it had
+  before, in sight or not, and changes no other cell. The stroke before it is next, through the
+  latest 20, and one that changed no cell doesn't count. Taking back lifts your finger without
+  moving it, and leaves the water, the marks, the bet and the score alone. In a match it changes no
+  cell.
 - **Your track.** Your drop's path starts where you picked it, and has just the spots where it has
   lain since. That the trails there are drawn in gold is only tested.
 
-The proofs stop at the state of the ride, and say nothing about the screen. They don't rule out a
-panic: overflow, indexes and a few lookups are checked at run time.
+The proofs stop at the state of the ride, and say nothing about the keys or the screen. They don't
+rule out a panic: overflow, indexes and a few lookups are checked at run time.
 
 ## What's only tested
 - The weather: where rain falls, how fast trails dry, how a drop steers, and that it's quicker on
   wax and wet tracks.
-- The keys, the seed and the passing lights.
+- What each key does. That includes which keys lift your finger, that `u` does nothing behind the
+  help card or the trees, and that closing a card or the trees leaves the pause as it was.
+- The seed and the passing lights.
 - All that's drawn. Tests compare each cell of the glass, the sidebar's figures, the headline and
   each row of a tree with the state behind them. Others check what a short or narrow screen keeps,
   and the hues that a terminal with 256 colors is sent. A match's figures on the screen are compared

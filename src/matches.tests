@@ -464,6 +464,18 @@ test "u can't take back her dab, even once the match is over" {
   expect ride.says("Nothing to take back.") and is_patch(ride.app.glass, at(22, 3), :wax)
 }
 
+test "taking back the cleaning restores the cells that she has waxed since, and no others" {
+  var ride = Ride.new()
+  ride.app.finger = at(23, 3)
+  ride.press("----sm")
+  ride.bet()
+  ride.put(:favorite, 5)
+  ride.wait(50ms)
+  expect is_patch(ride.app.glass, at(22, 3), :wax)
+  ride.press("my\x1bu")
+  expect is_patch(ride.app.glass, at(23, 3), :soap) and ride.patch_size(:wax) == 3
+}
+
 test "she does nothing in free play, or once a race is over" {
   var ride = new_match()
   is_free_play = each(true, false)

@@ -162,6 +162,62 @@ test "after a match, u takes back each of your dabs, and then the strokes from b
   expect ride.says(nothing)
 }
 
+// Presses u for each of these amounts of wax and soap, and then finds nothing more to take back.
+fn Ride.take_back_all(edit self, amounts: [(Int, Int)]) {
+  for coated in amounts {
+    @press("u")
+    expect @wax_and_soap() == coated and not @says(nothing)
+  }
+
+  glass = copy @app.glass
+  @press("u")
+  expect @says(nothing) and @app.glass == glass
+}
+
+test "after a slip onto m, u brings the painting back, and then goes through its strokes" {
+  var ride = paused_ride()
+  (drops, water) = (copy ride.app.glass.drops, ride.water_panel())
+  ride.press("sLL{escape}wHH{escape}JwLL{escape}")
+  expect ride.wax_and_soap() == (82, 0)
+  ride.press("mmy{escape}")
+  expect ride.wax_and_soap() == (0, 0)
+
+  ride.take_back_all([(82, 0), (41, 0), (0, 41), (0, 0)])
+  expect ride.app.glass.drops == drops and ride.water_panel() == water
+}
+
+test "each match's cleaning comes after the finger's stroke, and before the match's dabs" {
+  var ride = paused_ride()
+  ride.press("w{right}mJs")
+  expect ride.wax_and_soap() == (0, 11) and ride.says("Dabs: you 4")
+  glass = copy ride.app.glass
+  ride.press("u")
+  expect ride.says(nothing) and ride.app.glass == glass
+
+  ride.press("mym" + "my{escape}")
+  ride.take_back_all([(0, 11), (0, 0), (14, 0), (0, 0)])
+}
+
+test "cleaning clean glass is no stroke, and u restores what was cleaned out of sight" {
+  var ride = paused_ride()
+  ride.press("mmy{escape}u")
+  expect ride.says(nothing)
+
+  ride.press("JJJw{escape}")
+  waxed = copy ride.app.glass.coatings
+  expect ride.wax_and_soap() == (8, 0)
+  ride.resize(80, 18)
+  ride.press("mmy{escape}u")
+  ride.resize(80, 24)
+  expect ride.app.glass.coatings == waxed
+}
+
+test "a cleaning counts among the latest 20" {
+  var ride = paused_ride()
+  ride.press("ws".repeat(10) + "mmy{escape}")
+  ride.take_back_all(List.filled_by(20, count => if count % 2 == 0 { (0, 11) } else { (11, 0) }))
+}
+
 test "the help card names u, and still leaves the list of keys in sight at 80 by 24" {
   (keys, words) = each(("?", " u             take back a stroke"), ("m?", "(u won't undo it)"))
   var ride = paused_ride()

@@ -99,6 +99,15 @@ pub type App {
     }
   }
 
+  // **No painting is lost for good.** Whatever changes a cell, the latest stroke has that cell.
+  // Only your sister's dab, which comes in a tick, and taking back are let off.
+  claim every method except [tick, take_back] {
+    every spot: Spot {
+      @glass.coating_at(spot) == (old @glass).coating_at(spot)
+        or (strokes.latest(@strokes) is some(stroke) and stroke.has(spot))
+    }
+  }
+
   // In free play, nothing else changes wax or soap behind a stroke's back.
   claim every method except [move_finger, press_finger, smear, take_back] {
     if @game is none { identical(@glass.coatings, old @glass.coatings) }

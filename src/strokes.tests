@@ -241,7 +241,17 @@ type Picture = Map<Spot, Coating>
 data Stroke { before: Picture, after: Picture }
 
 type Height = Int where 5 <= it <= 12
-type Move = press(Coating) | step(u8) | lift | point | wait | resize(Height) | switch_play | undo
+
+type Move =
+  | press(Coating)
+  | step(u8)
+  | lift
+  | point
+  | wait
+  | resize(Height)
+  | switch_play
+  | new_match
+  | undo
 
 test "any painting is taken back as pictures of the glass say" (moves: List<Move>) {
   set_time_limit(120s)
@@ -258,7 +268,11 @@ test "any painting is taken back as pictures of the glass say" (moves: List<Move
       :point => ride.press("\t")
       :wait => ride.wait(100ms)
       :resize(rows) => ride.resize(4 * rows, rows)
-      :switch_play => ride.press(if ride.app.game is none { "m" } else { "my{escape}" })
+      :switch_play | :new_match => {
+        last_key = if move is :new_match { "m" } else { escape }
+        ride.press(if ride.app.game is none { "m" } else { "my{last_key}" })
+        is_new_stroke = true
+      }
       :undo => {
         latest = if ride.app.game is none { painted.pop() } else { none }
         ride.press("u")
@@ -269,7 +283,7 @@ test "any painting is taken back as pictures of the glass say" (moves: List<Move
     }
 
     after = copy ride.app.glass.coatings
-    if move is :undo | :switch_play or after == before { continue }
+    if move is :undo or after == before { continue }
 
     if is_new_stroke { painted.push(Stroke { before, after }) }
     painted[painted.size - 1].after = after

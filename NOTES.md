@@ -1,12 +1,5 @@
 # Notes
 
-## Open questions
-- Should `u` work in a match? Its ticket doesn't mention matches, and rule 10 lets only a paid dab
-  change the glass there. So for now it takes back nothing until you're in free play again.
-- Should a match make `u` forget? The ticket forgets only what's older than 20 strokes, so for now
-  it doesn't. After a match, `u` takes back your dabs and then the strokes from before it, which can
-  bring back wax or soap that the match cleared.
-
 ## Rules that must always hold
 1. A drop moves only when gravity and wind overcome the grip of the glass beneath it.
 2. When drops merge, their whole-number volumes add up exactly.
@@ -22,6 +15,8 @@
 11. Taking back a stroke leaves each cell that it changed as it was before that stroke, and changes
     no other cell.
 12. Taking back a stroke moves no water and no mark.
+13. After a match, taking back strokes as far as its cleaning restores every cell that the cleaning
+    changed.
 
 ## Other rules
 - Of two drops that touch, the larger keeps its place and its number. On a tie, the one that was
@@ -63,6 +58,8 @@
 
 ### In a match
 - Starting one clears all wax and soap, even out of sight, lifts your finger and moves no water.
+  That cleaning is one stroke, after any that your finger was making and before the match's dabs,
+  in a match started from the last card too. It counts among the latest 20 if it changed a cell.
 - Starting one or giving up calls off an undecided bet without scoring it. Both drops keep their
   marks, and yours still gets its starred tree. Nobody takes the pot of a match that's given up.
 - Each match starts at a stake of 1. If either of you has fewer sweets than the stake, you both put

@@ -31,7 +31,8 @@ open.
 
 A stroke is all that one press of `w`, `s` or `e` does to the glass, until your finger lifts or you
 press another of them. Taking it back restores the wax and soap, but the drops stay where they got
-to. There's no redo.
+to. There's no redo. The cleaning that starts a match is a stroke too, so once you're back in free
+play, `u` can bring your painting back.
 
 ## A match for sweets
 `m` cleans the glass, and gives you and your sister 10 sweets and 5 dabs each. Whoever holds all 20

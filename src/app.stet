@@ -3,7 +3,7 @@ part matches
 
 import colors { ColorSupport }
 import random { Rng }
-import ./fingertip
+import ./fingertip { Changes }
 import ./finishers { Finishers }
 import ./forces { Coating, Speed }
 import ./glass { Glass, Spot, marked, marks_in_sight }
@@ -89,9 +89,10 @@ pub type App {
       and @game?.has_tried == (old @game)?.has_tried
   }
 
-  // A stroke ends when the finger lifts, and only the finger adds to the strokes or takes one back.
+  // A stroke ends when the finger lifts, and only the finger or a match's cleaning adds to the
+  // strokes.
   claim if @smearing is none { @strokes.current.is_empty() }
-  claim every method except [move_finger, press_finger, smear, dab, take_back] {
+  claim every method except [move_finger, press_finger, smear, dab, start_match, take_back] {
     if @smearing is none and old @smearing is not none {
       has_ended(old @strokes, @strokes)
     } else {
@@ -308,7 +309,7 @@ pub fn App.press_finger(edit self, coating: Coating) {
     is_added((old @strokes).finished, (old @strokes).current, @strokes.finished)
       and fingertip.records(@strokes.current, old @glass, @glass)
   } else {
-    any dab: fingertip.Changes {
+    any dab: Changes {
       fingertip.records(dab, old @glass, @glass)
         and is_added((old @strokes).finished, dab, @strokes.finished)
     }

@@ -77,6 +77,9 @@ pub type Glass {
   claim every method except [slide, dry] { identical(@films, old @films) }
   claim every method except [smear] { identical(@coatings, old @coatings) }
 
+  // Only wax and soap are listed, and the rest of the glass is bare.
+  claim every _, coating in @coatings { coating is not :bare }
+
   // Trails don't pile up. None is thicker than the thirstiest coating takes.
   claim every _, film in @films { film.volume <= Coating.soap.soaks_up }
 

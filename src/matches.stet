@@ -69,6 +69,13 @@ pub fn App.start_match(edit self) {
       and every spot: Spot { @glass.coating_at(spot) is :bare }
   }
 
+  // **Its cleaning is one stroke,** which comes after any that the finger was making.
+  claim any lifted: Strokes, cleaning: Changes {
+    has_ended(old @strokes, lifted)
+      and fingertip.records(cleaning, old @glass, @glass)
+      and is_added(lifted.finished, cleaning, @strokes.finished)
+  }
+
   claim identical(@glass.drops, old @glass.drops) and identical(@glass.films, old @glass.films)
   claim @score == old @score
 
@@ -76,15 +83,18 @@ pub fn App.start_match(edit self) {
 
   if edit @race is some(current) { current.abandon() }
   @lift_finger()
-  wipe_clean(edit @glass)
+  @strokes.extend(wipe_clean(edit @glass))
+  @strokes.finish()
   @game = Match.new()
 }
 
 // Takes off all the wax and soap, even what's out of sight.
-fn wipe_clean(edit glass: Glass) {
+fn wipe_clean(edit glass: Glass) -> Changes {
   claim every spot: Spot { glass.coating_at(spot) is :bare }
+  claim fingertip.records(result, old glass, glass)
 
-  coated = glass.coatings.keys()
+  had = copy glass.coatings
+  coated = had.keys()
   for done, spot in coated {
     invariant every place: Spot {
       glass.coating_at(place) is :bare or coated[done..].has(place)
@@ -92,6 +102,8 @@ fn wipe_clean(edit glass: Glass) {
 
     glass.smear(spot, :bare)
   }
+
+  had
 }
 
 pub fn App.set_stake(edit self, stake: Stake) {

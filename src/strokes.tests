@@ -149,17 +149,11 @@ test "in a match, u takes back neither a dab nor a stroke from before it" {
   expect ride.says(nothing) and ride.app.glass == before.glass and ride.app.game == before.game
 }
 
-test "after a match, u takes back each of your dabs, and then the strokes from before it" {
+test "after a match, u takes back each of your dabs, its cleaning and the strokes from before it" {
   var ride = paused_ride()
   ride.press("swm" + "Lww{right}su" + "my{escape}")
   expect ride.app.game is none and ride.wax_and_soap() == (3, 11)
-  for coated in [(11, 0), (0, 0), (0, 11), (0, 0)] {
-    ride.press("u")
-    expect ride.wax_and_soap() == coated and not ride.says(nothing)
-  }
-
-  ride.press("u")
-  expect ride.says(nothing)
+  ride.take_back_all([(11, 0), (0, 0), (11, 0), (0, 11), (0, 0)])
 }
 
 // Presses u for each of these amounts of wax and soap, and then finds nothing more to take back.

@@ -275,6 +275,35 @@ test "if there's no drop for one of you, the screen says so, and no sweet or mar
   expect ride.app.glass == glass and ride.app.race is none and ride.news() == news
 }
 
+test "in a match, neither drop is sliding when the stakes go in" {
+  var ride = Ride.new(seed: 24)
+  ride.press("pm3\t\r")
+  expect ride.sweets() == [7, 7, 6] and ride.says("◆ Hers #") and not ride.says("sliding")
+}
+
+test "your sister passes over a sliding drop in a match, but not in free play" {
+  (keys, hers) = each(("----m", at(40, 2)), ("----", at(22, 2)))
+  var ride = Ride.new()
+  ride.app.finger = at(22, 2)
+  ride.press("{keys}w\x1b")
+  ride.lay([(10, 2, 70), (22, 2, 70), (40, 2, 30)])
+  ride.app.finger = at(10, 2)
+  ride.press("\r")
+  expect ride.spot(:favorite) == at(10, 2) and ride.spot(:rival) == hers
+}
+
+test "if every other drop is sliding, there's none for your sister, and no sweet or mark moves" {
+  var ride = new_match()
+  ride.app.finger = at(22, 2)
+  ride.press("w")
+  ride.lay([(10, 2, 70), (22, 2, 70)])
+  ride.app.finger = at(10, 2)
+  glass = copy ride.app.glass
+  ride.press("\r")
+  expect ride.says("No drop for your sister.") and ride.sweets() == [10, 10, 0]
+  expect ride.app.glass == glass and ride.app.race is none
+}
+
 test "1, 2 and 3 do nothing in free play" {
   var ride = Ride.new()
   before = ride.screen()

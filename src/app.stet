@@ -67,6 +67,15 @@ pub type App {
       and if is_on(@race) { not game.is_over() and marked(@glass.drops, :rival) == 1 }
   }
 
+  // **No race for sweets starts with a drop that's already running.**
+  claim every method {
+    if @game is not none and is_on(@race) and not is_on(old @race) {
+      every spot, drop in @glass.drops {
+        if drop.has(:favorite) or drop.has(:rival) { not (old @glass).is_loose(spot, @speed) }
+      }
+    }
+  }
+
   // **There's no way out of a match but to its end, and sweets leave the pot only for a race's
   // winner, once.**
   claim every method {

@@ -17,6 +17,7 @@
 12. Taking back a stroke moves no water and no mark.
 13. After a match, taking back strokes as far as its cleaning restores every cell that the cleaning
     changed.
+14. In a match, both drops cling when the bet is made.
 
 ## Other rules
 - Of two drops that touch, the larger keeps its place and its number. On a tie, the one that was
@@ -64,8 +65,9 @@
   marks, and yours still gets its starred tree. Nobody takes the pot of a match that's given up.
 - Each match starts at a stake of 1. If either of you has fewer sweets than the stake, you both put
   in that smaller number, even if it's none.
-- A bet is refused while a race is undecided, if no drop clings in the top third, or if there's no
-  other drop in sight for your sister. Hers may be anywhere, and may be sliding.
+- A bet is refused while a race is undecided, if no drop clings in the top third, or if no other
+  drop in sight clings for your sister. Among those that do, she chooses as in free play, at any
+  height.
 - Why a bet or a dab was refused is said beside the list of keys, until the next key.
   `A bet's a bet.` also goes when the race ends.
 - Races count on the score as in free play. The last card counts just that match's races, and none

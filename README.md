@@ -38,8 +38,8 @@ play, `u` can bring your painting back.
 `m` cleans the glass, and gives you and your sister 10 sweets and 5 dabs each. Whoever holds all 20
 sweets wins.
 
-- A bet takes the nearest drop that clings in the top third, and can't be taken back. You both put
-  the stake in the pot, or as much as the poorer of you has.
+- A bet takes the nearest drop that clings in the top third, and can't be taken back. Your sister's
+  has to cling too. You both put the stake in the pot, or as much as the poorer of you has.
 - The race's winner takes the pot. After a tie or a resize, it stays for the next race.
 - `w`, `s` and `e` each wax, soap or wipe one patch, for a dab. One that changes nothing is free.
   `u` takes nothing back until you're in free play again.

@@ -40,19 +40,24 @@ pub fn start(edit glass: Glass, finger: Spot) -> Race? {
     marked(glass.drops, :favorite) == 1 and marks_in_sight(glass)
   }
 
-  favorite = try in_sight(glass).min_by(spot => distance_squared(spot, finger))
-  mark_drops(edit glass, favorite, rival_for(favorite, glass))
+  spots = in_sight(glass)
+  favorite = try spots.min_by(spot => distance_squared(spot, finger))
+  mark_drops(edit glass, favorite, rival_for(favorite, spots, glass))
 }
 
 pub type NoDrop = for_you | for_her
 
-spec fn clings_high(glass: Glass, spot: Spot, speed: Speed) -> Bool {
-  glass.contains(spot) and 3 * spot.row < glass.rows and not glass.is_loose(spot, speed)
+spec fn clings(glass: Glass, spot: Spot, speed: Speed) -> Bool {
+  glass.contains(spot) and not glass.is_loose(spot, speed)
 }
 
-// In a match, your drop has to cling in the top third, and it never runs alone.
+spec fn clings_high(glass: Glass, spot: Spot, speed: Speed) -> Bool {
+  clings(glass, spot, speed) and 3 * spot.row < glass.rows
+}
+
+// In a match both drops have to cling, yours in the top third, and yours never runs alone.
 pub fn start_for_sweets(edit glass: Glass, finger: Spot, speed: Speed) -> Race {
-  // **You get the nearest drop that clings in the top third,** and she gets another.
+  // **You get the nearest drop that clings in the top third,** and she gets another that clings.
   claim if succeeds {
     result.outcome is none
       and marked(glass.drops, :favorite) == 1
@@ -76,18 +81,24 @@ pub fn start_for_sweets(edit glass: Glass, finger: Spot, speed: Speed) -> Race {
     }
   }
 
+  claim if succeeds {
+    every spot, drop in glass.drops {
+      if drop.has(:rival) { clings(old glass, spot, speed) }
+    }
+  }
+
   // It's refused only if there's no such pair of drops.
   claim if fails {
     every yours, _ in glass.drops {
       every hers, _ in glass.drops {
-        not (clings_high(glass, yours, speed) and glass.contains(hers) and hers != yours)
+        not (clings_high(glass, yours, speed) and clings(glass, hers, speed) and hers != yours)
       }
     }
   }
 
   favorite = clinging_high(glass, speed).min_by(spot => distance_squared(spot, finger))
     else fail NoDrop.for_you
-  rival = rival_for(favorite, glass) else fail NoDrop.for_her
+  rival = rival_for(favorite, clinging(glass, speed), glass) else fail NoDrop.for_her
   mark_drops(edit glass, favorite, rival)
 }
 
@@ -153,12 +164,20 @@ table outcome_of(favorite_finished: Bool, rival_finished: Bool) -> Outcome? {
 
 fn in_sight(glass: Glass) -> List<Spot> { glass.drops.keys().filter(spot => glass.contains(spot)) }
 
+fn clinging(glass: Glass, speed: Speed) -> List<Spot> {
+  claim every spot: Spot {
+    result.has(spot) == (glass.drops.has(spot) and clings(glass, spot, speed))
+  }
+
+  glass.drops.keys().filter(spot => glass.contains(spot) and not glass.is_loose(spot, speed))
+}
+
 fn clinging_high(glass: Glass, speed: Speed) -> List<Spot> {
   claim every spot: Spot {
     result.has(spot) == (glass.drops.has(spot) and clings_high(glass, spot, speed))
   }
 
-  in_sight(glass).filter(spot => 3 * spot.row < glass.rows and not glass.is_loose(spot, speed))
+  clinging(glass, speed).filter(spot => 3 * spot.row < glass.rows)
 }
 
 fn distance_squared(from: Spot, to: Spot) -> Int {
@@ -168,16 +187,16 @@ fn distance_squared(from: Spot, to: Spot) -> Int {
 // Your sister's drop is about this many columns away: near enough to watch, but in its own lane.
 const lane_gap = 12
 
-// She plays fair, and looks for a drop that's as high and as heavy as yours.
-fn rival_for(favorite: Spot, glass: Glass) -> Spot? {
+// She plays fair, and looks among these drops for one that's as high and as heavy as yours.
+fn rival_for(favorite: Spot, choices: [Spot], glass: Glass) -> Spot? {
   claim if result is some(spot) {
-    spot != favorite and glass.drops.has(spot) and glass.contains(spot)
+    spot != favorite and choices.has(spot)
   } else {
-    every spot, _ in glass.drops { spot == favorite or not glass.contains(spot) }
+    every spot in choices { spot == favorite }
   }
 
   volume = glass.drops[favorite].volume
-  in_sight(glass).filter(spot => spot != favorite).min_by(spot => {
+  choices.filter(spot => spot != favorite).min_by(spot => {
     8 * (spot.row - favorite.row).abs()
       + (glass.drops[spot].volume - volume).abs()
       + ((spot.column - favorite.column).abs() - lane_gap).abs()

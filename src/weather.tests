@@ -202,3 +202,56 @@ test "a drop runs along a slanting line of wax, and steers around dry soap" {
 
   expect on_wax > 180 and on_bare > 2 * on_soap
 }
+
+// Leaves a fresh trail on this spot, by a drop that finishes from it.
+fn wet(edit glass: Glass, spot: Spot) {
+  (columns, rows) = (glass.columns, glass.rows)
+  glass.resize(spot.column + 1, spot.row + 1)
+  glass.catch_rain(spot, 400)
+  expect glass.slide(spot, :straight_down, 0) is not none
+  glass.resize(columns, rows)
+}
+
+// Glass of 60 by 20 with this all down column 50, shrunk to hide it, and a heavy drop beside that.
+fn beside_hidden(coating: Coating, is_wet: Bool, seed: Int) -> Glass {
+  var glass = Glass.new(60, 20, seed)
+  for row in 0..20 {
+    glass.smear(at(50, row), coating)
+    if is_wet { wet(edit glass, at(50, row)) }
+  }
+
+  glass.resize(50, 20)
+  glass.catch_rain(at(49, 2), 200)
+  glass
+}
+
+// Where the one drop is after each tick until it finishes, in a parked car without rain.
+fn course(take glass: Glass, seed: Int) -> List<Spot> {
+  var rng = random.new(seed), spots = glass.drops.keys()
+  while run_drops(edit glass, edit rng, 0).is_empty() { spots.push(glass.drops.key_at(0)) }
+  spots
+}
+
+test "beside hidden wax or soap, a drop takes the same course in the same time as without it" {
+  coating = each(Coating.wax, :soap)
+  for seed in 0..200 {
+    expect course(beside_hidden(coating, false, seed), seed)
+      == course(beside_hidden(:bare, false, seed), seed)
+  }
+}
+
+test "beside a hidden trail, a drop leaves with its first step one time in ten, as on dry glass" {
+  is_wet = each(false, true)
+  exits = List
+    .filled_by(200, seed => course(beside_hidden(:bare, is_wet, seed), seed))
+    .count(spots => spots.all(spot => spot == at(49, 2)))
+  expect 10 <= exits <= 30
+}
+
+test "hidden wax draws a drop in again once it's back in sight" {
+  for seed in 0..200 {
+    var glass = beside_hidden(:wax, false, seed)
+    glass.resize(60, 20)
+    expect course(glass, seed).first_where(spot => spot != at(49, 2)) == at(50, 3)
+  }
+}

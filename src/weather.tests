@@ -255,3 +255,31 @@ test "hidden wax draws a drop in again once it's back in sight" {
     expect course(glass, seed).first_where(spot => spot != at(49, 2)) == at(50, 3)
   }
 }
+
+type Near = Int where 0 <= it <= 5
+
+test "drops run just as they would if all the glass out of sight were bare and dry" (
+  seed: u32,
+  speed: Speed,
+  corner: (Near, Near),
+  patches: List<(Near, Near, Coating, Bool)>,
+) {
+  var glass = Glass.new(corner.0 + 1, corner.1 + 1, seed), plain = copy glass
+  for (column, row, coating, is_wet) in patches {
+    spot = at(column, row)
+    glass.smear(spot, coating)
+    if is_wet { wet(edit glass, spot) }
+    plain.smear(spot, if plain.contains(spot) { coating } else { :bare })
+    if is_wet { wet(edit plain, spot) }
+    while not plain.contains(spot) and plain.films.has(spot) { plain.dry(spot) }
+  }
+
+  var rng = random.new(seed), plain_rng = copy rng
+  for step in 0..200 {
+    spot = at(step % glass.columns, step / glass.columns % glass.rows)
+    glass.catch_rain(spot, 100)
+    plain.catch_rain(spot, 100)
+    expect run_drops(edit glass, edit rng, speed) == run_drops(edit plain, edit plain_rng, speed)
+    expect glass.drops == plain.drops
+  }
+}

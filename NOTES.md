@@ -18,6 +18,7 @@
 13. After a match, taking back strokes as far as its cleaning restores every cell that the cleaning
     changed.
 14. In a match, both drops cling when the bet is made.
+15. Wax, soap and trails that are out of sight never steer a drop.
 
 ## Other rules
 - Of two drops that touch, the larger keeps its place and its number. On a tie, the one that was
@@ -45,6 +46,8 @@
   whatever is beyond the edge stays there, out of sight, and no rain falls on it. A drop there
   neither slides nor merges, though trails there still dry. Growing the screen back merges nothing,
   even if two drops then touch.
+- A drop chooses its way as if all the glass out of sight were bare and dry. What's there counts
+  again once it's back in sight.
 - A stroke is all that one press of `w`, `s` or `e` does, until your finger lifts or you press
   another of them. One that changed no cell doesn't count, and pushes no other out of the latest 20.
 - `u` restores cells that are out of sight too. It lifts your finger even if there's nothing to take

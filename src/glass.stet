@@ -193,13 +193,20 @@ fn Glass.grime_at(self, spot: Spot) -> Grime {
 
 pub fn Glass.grip_at(self, spot: Spot) -> Int {
   // The grip is that of the coating and the water on this very spot. Dirt adds up to half again.
-  spec coating = @coatings.get(spot) else :bare
+  spec coating = if @contains(spot) { @coatings.get(spot) else :bare } else { Coating.bare }
   claim coating.wet_grip <= result <= coating.dry_grip * 3 / 2
-  claim if @films.get(spot) is some(film) {
+  claim if @contains(spot) and @films.get(spot) is some(film) {
     film.volume < coating.soaks_up or result <= coating.wet_grip * 3 / 2
   } else {
     result >= coating.dry_grip
   }
+
+  // **Out of sight, the glass counts as bare and dry,** so that nothing there can steer a drop.
+  claim if not @contains(spot) {
+    result == Coating.bare.dry_grip * (100 + @grime_at(spot)) / 100
+  }
+
+  if not @contains(spot) { return forces.grip(:bare, 0, @grime_at(spot)) }
 
   forces.grip(@coating_at(spot), @dampness_at(spot), @grime_at(spot))
 }

@@ -75,3 +75,19 @@ test "Page Down and Page Up scroll the card too, and it opens again at its first
   ride.press(each(page_up.repeat(3), "??"))
   expect ride.screen() == first
 }
+
+// From the smallest screen that has to work, to a little past where the card fits whole.
+type Columns = Int where 52 <= it <= 82
+type Rows = Int where 14 <= it <= 32
+
+test "on any screen every word can be read, and it says how just when the card doesn't fit" (
+  columns: Columns,
+  rows: Rows,
+  is_in_match: Bool,
+) {
+  set_time_limit(120s)
+  var ride = ride_with_help(columns, rows, is_in_match)
+  (is_hinted, in_sight) = (ride.says(hint), ride.card())
+  whole = ride.read_card()
+  expect words_of(whole) == all_words(is_in_match) and is_hinted == (whole != in_sight)
+}

@@ -56,6 +56,8 @@
 - While it's paused and your finger is smearing, the title says both, and the key that stops each.
   On a narrow screen it leaves out the speed to do so.
 - Before the first finisher, `t` says that no drop has finished, until the next key or a finish.
+- The help card fits whole at 80 by 24, and every word of it can be read from 52 by 14 up. When it
+  doesn't fit, its title says that Up and Down scroll it, and a match's figures stay in sight.
 - When the sidebar is short of rows, both runners get them first, then Water, then Finishers.
 - With 256 colors, wax is amber, soap is green, and the middle of a light has the light's own hue.
 - Below 70 columns there's no sidebar. Above 25,000 cells of glass, the rain runs in slow motion.

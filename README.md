@@ -22,7 +22,7 @@ It looks best at 80 by 24 or more, in a terminal with full color.
 | `t` | See the finishers' trees. Left and Right choose one, and Up and Down scroll it |
 | `m` | Start a match, or give one up |
 | `1`, `2`, `3` | Set the stake in a match |
-| `p`, `?`, `q` | Pause, help, quit |
+| `p`, `?`, `q` | Pause, help, quit. If the help doesn't fit, Up and Down scroll it, as do Page Up and Page Down |
 
 Wax is slick and takes no trail, so drops let go early and run along it. Soap clings and turns drops
 aside, until a thick trail has wet it. The first marked drop off the glass wins. A resize that

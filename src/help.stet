@@ -1,6 +1,6 @@
 // The card that explains the keys and the picture.
-import extra/term_ui as ui
 import extra/tui { Run, Style }
+import unicode/wrapping
 
 const free_play_keys: List<(Text, Text)> = [
   ("w  s  e", "start or stop smearing wax or soap, or wiping"),
@@ -34,15 +34,38 @@ const other_entries: List<(Text, Text)> = [
 
 const match_rules = "In a match you each get 10 sweets, and 5 dabs to cheat with. "
   + "1, 2 or 3 sets the stake. A bet is final, on a drop in the top third, and puts the stake from "
-  + "you both in the pot. The winner takes the pot, and a tie leaves it. Win all 20 sweets!"
+  + "you both in the pot. The winner takes the pot, and a tie leaves it."
 
-pub fn show(is_in_match: Bool) {
+// This follows the rules, and is never split over two rows.
+const goal = "Win all 20 sweets!"
+
+const symbol_width = 14
+
+// With this many columns no meaning wraps, and the card fits a screen of 24 rows.
+pub const full_width = 62
+
+// The card's rows, wrapped to this many columns. A meaning that wraps stays beside the symbols.
+pub fn rows(is_in_match: Bool, columns: Int) -> List<List<Run>> {
   keys = if is_in_match { match_keys } else { free_play_keys }
+  var card = List<List<Run>>()
   for (symbol, meaning) in finger_keys + keys + other_entries {
-    key = Run { text: symbol.pad_end(14), style: Style { bold: true } }
-    ui.styled_text([key, Run { text: meaning }], wraps: false)
+    for index, text in wrapped(meaning, columns - symbol_width) {
+      key = if index == 0 { symbol[..] } else { "" }
+      card.push([
+        Run { text: key.pad_end(symbol_width), style: Style { bold: true } },
+        Run { text },
+      ])
+    }
   }
 
-  ui.label("")
-  ui.text(match_rules)
+  var rules = wrapped(match_rules, columns)
+  edit last = rules[rules.size - 1]
+  if "{last} {goal}".char_count() <= columns { last.add(" {goal}") } else { rules.push(goal) }
+  card.push([])
+  for text in rules { card.push([Run { text }]) }
+  card
+}
+
+fn wrapped(text: Str, columns: Int) -> List<Text> {
+  wrapping.at_spaces(text, F64(columns), word => F64(word.char_count()))
 }

@@ -13,7 +13,7 @@ fn ride_with_help(columns: Int, rows: Int, is_in_match: Bool) -> Ride {
   ride
 }
 
-// The rows inside the card's border.
+// The rows inside the card's border, without its scroll bar.
 fn Ride.card(edit self) -> List<Text> {
   lines = @screen().lines()
   top = lines.find_where(line => line.contains("╭ How to play")) else panic("it isn't open")
@@ -21,7 +21,7 @@ fn Ride.card(edit self) -> List<Text> {
   right = left + (lines[top].char_list()[left..].find('╮') else panic("it has no corner"))
   cells = lines[top + 1..].map(line => line.char_list())
   bottom = cells.find_where(row => row[left] == '╰') else panic("it has no bottom")
-  cells[..bottom].map(row => row[left + 1..right].map(cell => "{cell}").join(""))
+  cells[..bottom].map(row => row[left + 1..right].map(cell => "{cell}").join("").replace("┃", " "))
 }
 
 fn words_of(rows: [Text]) -> List<Text> { rows.flat_map(row => row.words().map(word => "{word}")) }
@@ -90,4 +90,15 @@ test "on any screen every word can be read, and it says how just when the card d
   (is_hinted, in_sight) = (ride.says(hint), ride.card())
   whole = ride.read_card()
   expect words_of(whole) == all_words(is_in_match) and is_hinted == (whole != in_sight)
+  expect ride.says("Win all 20 sweets!")
+}
+
+test "the card follows a resize while it's open" {
+  is_in_match = each(false, true)
+  var ride = ride_with_help(80, 24, is_in_match)
+  whole = ride.card()
+  ride.resize(52, 14)
+  expect ride.says(hint) and words_of(ride.read_card()) == words_of(whole)
+  ride.resize(80, 24)
+  expect ride.card() == whole and not ride.says(hint)
 }

@@ -30,6 +30,9 @@ pub fn sweets(game: Match) -> List<Run> {
 
 pub fn dabs(game: Match) -> List<Run> { pair("Dabs", game.yours.dabs, game.hers.dabs) }
 
+// The rows that `show` takes.
+pub const height = 2
+
 // All the figures together, for where the window is covered.
 pub fn show(game: Match) {
   ui.styled_text(sweets(game), wraps: false)

@@ -17,6 +17,9 @@ const tick = 1s / weather.ticks_per_second
 // A narrower window than this takes the sidebar's room.
 const min_window_width = 42
 
+// The headline and the list of keys.
+const rows_under_window = 2
+
 // This runs again after every key or timer, so change the state only inside a handler, such as
 // `if ui.is_pressed(…)` or `if ui.every(…)`.
 pub fn show(edit app: App) {
@@ -43,6 +46,7 @@ fn ride_screen(edit app: App) {
     has_sidebar = columns >= min_window_width + sidebar.width
     window(edit app, if has_sidebar { columns - sidebar.width } else { columns })
     if has_sidebar { sidebar.show(app, rows) }
+    if app.is_help_open { help_dialog(edit app, columns, rows + rows_under_window) }
   }))
 
   ui.label(sidebar.headline(app))
@@ -60,7 +64,6 @@ fn ride_screen(edit app: App) {
   if ui.is_pressed(:char('-'), help: "slower") { app.slow_down() }
   if ui.is_pressed(:char('t'), help: "trees") { app.open_trees() }
   if ui.is_pressed(:char('p')) { app.toggle_pause() }
-  if app.is_help_open { help_dialog(edit app) }
   match app.game?.phase {
     some(:asking) => give_up_dialog(edit app)
     some(:won_by(winner)) => last_dialog(edit app, winner)
@@ -111,10 +114,19 @@ fn notice(edit app: App) {
   })
 }
 
-fn help_dialog(edit app: App) {
-  ui.dialog("help", "How to play", width: :fixed(66), () => {
+// The columns that the help card's border, its padding and its scroll bar take from its words.
+const help_margin = 6
+const border_rows = 2
+
+// This is given the screen's size. A match's figures stay in sight while the rest scrolls.
+fn help_dialog(edit app: App, columns: Size, rows: Size) {
+  width = min(help.full_width + help_margin, columns)
+  card = help.rows(app.game is not none, width - help_margin)
+  height = card.size + border_rows + if app.game is none { 0 } else { scoreboard.height }
+  title = if height > rows { "How to play ─ Up and Down scroll" } else { "How to play" }
+  ui.dialog("help", title, width: :fixed(width), height: :fixed(min(height, rows)), () => {
     if app.game is some(game) { scoreboard.show(game) }
-    help.show(app.game is not none)
+    ui.scroll_list("card", card.size, row => ui.styled_text(card[row], wraps: false))
     if ui.is_pressed(:escape, help: "close") or ui.is_pressed(:char('?')) {
       app.is_help_open = false
     }

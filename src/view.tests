@@ -172,6 +172,30 @@ test "Tab and Enter bet on a drop, whose star is in sight until it finishes" {
   expect ride.screen().contains("off the glass")
 }
 
+// What the sidebar says under `Hers`.
+fn Ride.her_state(edit self) -> Text {
+  row = @screen().lines()[4].cut_text("││").1 else panic("no sidebar")
+  row.trim_suffix("│").trim()
+}
+
+test "when your drop runs alone, hers is not picked, until a bet gives her one" {
+  var ride = Ride.new()
+  ride.press("p")
+  ride.resize(4, 5)
+  expect ride.app.glass.drops.count((spot, _) => ride.app.glass.contains(spot)) == 1
+  ride.press("\r")
+  ride.resize(80, 24)
+  expect ride.says("★ Yours #") and ride.her_state() == "not picked"
+
+  ride.press("p")
+  ride.wait_for_finish(:favorite)
+  expect ride.says("off the glass") and ride.her_state() == "not picked"
+
+  ride.press("\t\r")
+  ride.wait_for_finish(:rival)
+  expect ride.her_state() == "off the glass"
+}
+
 test "Tab lifts the finger, so that it doesn't smear the drop that it finds" {
   var ride = Ride.new()
   ride.press("s\tl")

@@ -79,6 +79,45 @@ test "a runner is not picked, out of sight or off the glass" {
   expect rows_of(app)[1..3] == ["★ Yours", "off the glass"]
 }
 
+type Extent = Int where 0 <= it <= 4
+type Move = bet | wait | fit(Extent) | switch_play
+
+test "a runner is off the glass only once it has finished, and not picked if there never was one" (
+  seed: u32,
+  moves: List<Move>,
+) {
+  set_time_limit(120s)
+  var app = ride(seed, 16, 4), finished_before_bet = 0
+  for _ in 0..8 { app.speed_up() }
+  for move in moves {
+    race = app.race
+    match move {
+      :bet => app.bet()
+      :wait => for _ in 0..100 { app.tick() }
+      :fit(size) => app.fit(size * size, size)
+      :switch_play => if app.game is none {
+        app.start_match()
+      } else {
+        app.ask_to_give_up()
+        app.give_up()
+        app.leave_match()
+      }
+    }
+
+    if move is :bet and app.race != race {
+      finished_before_bet = app.finishers.kept.last()?.place else 0
+    }
+
+    rows = rows_of(app)
+    for (mark, row) in [(Mark.favorite, 2), (:rival, 4)] {
+      has_finished =
+        app.finishers.kept.any(each => each.place > finished_before_bet and each.drop.has(mark))
+      expect (rows[row] == "off the glass") == has_finished
+      expect (rows[row] == "not picked") == (not has_finished and app.glass.find(mark) is none)
+    }
+  }
+}
+
 test "when rows are short, the runners get them first, then Water, then Finishers" {
   var app = ride(1, 30, 12)
   app.bet()

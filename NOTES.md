@@ -29,7 +29,7 @@
 - A drop that slides off any edge of the glass is a finisher.
 - Your sister backs the drop most like yours in height and weight, but favors one about 12 columns
   away over a closer match elsewhere. In free play, if there's no other drop, yours runs alone, and
-  its finish is a win.
+  its finish is a win. The sidebar then says that hers is `not picked`, until a bet gives her one.
 - Drops that merge, or that finish in the same twentieth of a second, tie.
 - In free play, a new bet calls off one that's undecided, and doesn't count as a loss. Scores and
   matches aren't saved.

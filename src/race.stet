@@ -20,6 +20,8 @@ pub fn Score.add(edit self, outcome: Outcome) {
 pub type Race {
   // The number of the bead that you picked, which another may since have swallowed.
   pub readonly picked: Int,
+  // Whether the bet gave your sister a drop.
+  pub readonly has_rival: Bool,
   pub readonly outcome: Outcome? = none,
 }
 
@@ -116,7 +118,7 @@ fn mark_drops(edit glass: Glass, favorite: Spot, rival: Spot?) -> Race {
 
   glass.pick(:favorite, favorite)
   glass.pick(:rival, rival)
-  Race { picked: glass.drops[favorite].number }
+  Race { picked: glass.drops[favorite].number, has_rival: rival is not none }
 }
 
 // Follows a tick. The first result goes on the score, and stands.

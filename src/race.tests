@@ -16,7 +16,7 @@ fn finisher(marks: [Mark]) -> Drop {
 
 // Returns the score after these ticks' finishers.
 fn score_after(ticks: [List<Drop>]) -> Score {
-  var race = Race { picked: 1 }, score = Score {}
+  var race = Race { picked: 1, has_rival: true }, score = Score {}
   for finishers in ticks { race.follow(finishers, edit score) }
   score
 }

@@ -60,7 +60,8 @@ fn runner(app: App, mark: Mark) {
   style = Style { color: tint.color() }
   spot = app.glass.find(mark) else {
     ui.label("{glyph} {owner(mark)}", style: style)
-    return ui.label(if app.race is none { "  not picked" } else { "  off the glass" })
+    was_picked = app.race is some(race) and (mark is :favorite or race.has_rival)
+    return ui.label(if was_picked { "  off the glass" } else { "  not picked" })
   }
 
   drop = app.glass.drops[spot]

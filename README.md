@@ -57,8 +57,9 @@ A tick is one step of the ride, a twentieth of a second. A mark is your ★ or y
   time the larger keeps its place and its number. No other drop changes. Which way a drop heads and
   how soon it goes is only tested.
 - **Out of sight.** A drop that a smaller screen has left beyond the edge doesn't slide, swallow
-  another or get swallowed. That the edges follow the screen's size, and that no key moves them, is
-  only tested.
+  another or get swallowed. The glass there has the grip of bare, dry glass, whatever is on it. That
+  drops then run just as they would with nothing there, that the edges follow the screen's size, and
+  that no key moves them, are only tested.
 - **Volumes.** A merger adds the two volumes exactly. A trail comes out of the drop that made it,
   and only tops up the spot that it left. All the rain that has fallen is in a drop, in a trail, run
   off or dried.
@@ -75,17 +76,19 @@ A tick is one step of the ride, a twentieth of a second. A mark is your ★ or y
 - **Sweets.** In a match, yours, hers and the pot add up to 20, and none is negative. Sweets leave
   the pot only as a race is won, and all of them go to its winner, once. A bet takes the stake from
   you both, or as much as the poorer has. A refused bet moves no sweet or mark, and an undecided one
-  can't be replaced. Your drop is one that clings in the top third, and she gets another. That yours
-  is the nearest to your finger, which one she gets, and that a bet goes ahead whenever it can, are
-  only tested.
+  can't be replaced. Your drop is one that clings in the top third, and she gets another that clings
+  too. That yours is the nearest to your finger, which one she gets, and that a bet goes ahead
+  whenever it can, are only tested.
 - **Dabs.** You each start with five, and none is given back. In a match, wax and soap change only
   when one of you pays one dab for one patch, under your finger or on her drop, and a dab that
   changes no cell is free. Your sister tries to cheat just once in a race, the first time that a
   tick leaves it undecided with your drop two or more rows below hers. If she has a dab, the patch
   around her drop is then all wax.
 - **A match's start and end.** It starts even, on clean glass, with no bet on, and moves no water.
-  Whoever holds all 20 sweets has won. Until then it can't be left or restarted, but only given up,
-  which loses it and scores nothing. The last card's count of races is only tested.
+  Its cleaning is one stroke, after any that your finger was making, and has just the cells that it
+  changed, in sight or not. Whoever holds all 20 sweets has won. Until then it can't be left or
+  restarted, but only given up, which loses it and scores nothing. The last card's count of races is
+  only tested.
 - **Resizing.** Any change in the glass's size calls off a bet that's on, and leaves the score
   alone. A bet that's over keeps its result until the next, and never scores again. While one is on,
   your drop is on the glass and neither marked drop is out of sight. That a bet survives a resize
@@ -112,5 +115,5 @@ rule out a panic: overflow, indexes and a few lookups are checked at run time.
 - The seed and the passing lights.
 - All that's drawn. Tests compare each cell of the glass, the sidebar's figures, the headline and
   each row of a tree with the state behind them. Others check what a short or narrow screen keeps,
-  and the hues that a terminal with 256 colors is sent. A match's figures on the screen are compared
-  with a plain count, over generated play.
+  that every word of the help card can be scrolled to, and the hues that a terminal with 256 colors
+  is sent. A match's figures on the screen are compared with a plain count, over generated play.

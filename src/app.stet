@@ -109,8 +109,8 @@ pub type App {
     }
   }
 
-  // **No painting is lost for good.** Whatever changes a cell, the latest stroke has that cell.
-  // Only your sister's dab, which comes in a tick, and taking back are let off.
+  // **No wax or soap changes without a stroke that can take it back.** Only your sister's dab,
+  // which comes in a tick, and taking back itself are let off.
   claim every method except [tick, take_back] {
     every spot: Spot {
       @glass.coating_at(spot) == (old @glass).coating_at(spot)

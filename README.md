@@ -25,9 +25,9 @@ It looks best at 80 by 24 or more, in a terminal with full color.
 | `p`, `?`, `q` | Pause, help, quit. If the help doesn't fit, Up and Down scroll it, as do Page Up and Page Down |
 
 Wax is slick and takes no trail, so drops let go early and run along it. Soap clings and turns drops
-aside, until a thick trail has wet it. The first marked drop off the glass wins. A resize that
-changes the size of the glass calls the bet off. The ride waits while the help or the trees are
-open.
+aside, until a thick trail has wet it. The first marked drop off the glass wins, and two that merge
+or finish in the same twentieth of a second tie. A resize that changes the size of the glass calls
+the bet off. The ride waits while the help or the trees are open.
 
 A stroke is all that one press of `w`, `s` or `e` does to the glass, until your finger lifts or you
 press another of them. Taking it back restores the wax and soap, but the drops stay where they got

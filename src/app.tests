@@ -1,22 +1,31 @@
 import extra/tui { Color, Frame }
 import ./drop { Drop, Mark, Volume }
 import ./picture
+import ./samples { at, glass_with }
 
-fn at(column: Int, row: Int) -> Spot { Spot { column, row } }
-
-// A ride whose glass has only these drops, with no head start.
-fn ride_with(speed: Speed, raindrops: [(Int, Int, Volume)]) -> App {
-  var app = App.new(1)
-  app.speed = speed
-  app.glass.resize(40, 8)
-  for (column, row, volume) in raindrops { app.glass.catch_rain(at(column, row), volume) }
+// An App whose glass has this size, and its first beads.
+pub fn beaded_app(columns: Size, rows: Size, seed: u32 = 1) -> App {
+  var app = App.new(seed)
+  app.fit(columns, rows)
   app
+}
+
+// An App whose glass has only these drops, with no head start.
+pub fn app_with(speed: Speed, raindrops: [(Int, Int, Volume)]) -> App {
+  App { ..App.new(1), speed, glass: glass_with(raindrops, 40, 8) }
+}
+
+// Leaves only these drops on the glass, and the wax and soap.
+pub fn lay(edit app: App, raindrops: [(Int, Int, Volume)]) {
+  var glass = glass_with(raindrops, app.glass.columns, app.glass.rows)
+  for spot, coating in app.glass.coatings { glass.smear(spot, coating) }
+  app.glass = glass
 }
 
 test "the wind that moves a drop is the car's own" {
   // This drop is as heavy as the wax can hold, so the least wind takes it.
   speed = each(0, 40)
-  var app = ride_with(speed, [])
+  var app = app_with(speed, [])
   app.glass.resize(1, 1)
   app.glass.smear(at(0, 0), :wax)
   app.glass.catch_rain(at(0, 0), app.glass.grip_at(at(0, 0)))
@@ -27,8 +36,7 @@ test "the wind that moves a drop is the car's own" {
 }
 
 test "a tick of the ride is a tick of the weather, at the car's speed" {
-  var app = App.new(1)
-  app.fit(30, 8)
+  var app = beaded_app(30, 8)
   var glass = copy app.glass, rng = copy app.rng
   for speed in [0, 120, 10, 70] {
     app.speed = speed
@@ -42,7 +50,7 @@ test "a tick of the ride is a tick of the weather, at the car's speed" {
 }
 
 test "every drop that finishes in a tick gets its tree, in order" {
-  var app = ride_with(0, List.filled_by(8, lane => (5 * lane, 7, 4000)))
+  var app = app_with(0, List.filled_by(8, lane => (5 * lane, 7, 4000)))
   app.finger = at(15, 7)
   app.bet()
   var finished = List<Drop>(), most_at_once = 0
@@ -63,7 +71,7 @@ test "every drop that finishes in a tick gets its tree, in order" {
 test "a marked drop decides the bet in the tick that it finishes, however many finish with it" {
   var scores = Set<(Int, Int, Int)>()
   for lane in 0..8 {
-    var app = ride_with(0, List.filled_by(8, each => (5 * each, 7, 4000)))
+    var app = app_with(0, List.filled_by(8, each => (5 * each, 7, 4000)))
     app.finger = at(5 * lane, 7)
     app.bet()
     while Mark.all.all(mark => app.glass.find(mark) is not none) {
@@ -84,7 +92,7 @@ test "a marked drop decides the bet in the tick that it finishes, however many f
 }
 
 test "a new bet calls off an undecided one, and the old favorite's finish counts for nothing" {
-  var app = ride_with(0, [(5, 7, 4000), (20, 0, 5), (32, 0, 5)])
+  var app = app_with(0, [(5, 7, 4000), (20, 0, 5), (32, 0, 5)])
   app.finger = at(5, 7)
   app.bet()
   app.finger = at(20, 0)
@@ -95,7 +103,7 @@ test "a new bet calls off an undecided one, and the old favorite's finish counts
 }
 
 test "the latest tree is on show, or your favorite's from its finish until your next bet" {
-  var app = ride_with(0, [(5, 7, 4000), (20, 0, 4000), (30, 0, 4000), (38, 0, 5)])
+  var app = app_with(0, [(5, 7, 4000), (20, 0, 4000), (30, 0, 4000), (38, 0, 5)])
   expect app.featured_tree() is none
   app.finger = at(5, 7)
   app.bet()
@@ -106,7 +114,7 @@ test "the latest tree is on show, or your favorite's from its finish until your 
 }
 
 test "a drop that's out of sight stays there, so shrinking the screen can't win a race" {
-  var app = ride_with(0, [(30, 0, 400), (2, 0, 5)])
+  var app = app_with(0, [(30, 0, 400), (2, 0, 5)])
   app.finger = at(30, 0)
   app.bet()
   app.fit(20, 8)
@@ -119,7 +127,7 @@ test "a drop that's out of sight stays there, so shrinking the screen can't win 
 }
 
 test "a drop that's out of sight can't swallow yours at the finish line" {
-  var app = ride_with(0, [(20, 7, 900), (20, 5, 200), (2, 0, 5)])
+  var app = app_with(0, [(20, 7, 900), (20, 5, 200), (2, 0, 5)])
   app.fit(40, 7)
   app.finger = at(20, 5)
   app.bet()
@@ -128,7 +136,7 @@ test "a drop that's out of sight can't swallow yours at the finish line" {
 }
 
 test "the path is where your favorite has been since the last bet" {
-  var app = ride_with(0, [(5, 0, 400), (17, 0, 400)]), visited = Set<Spot>()
+  var app = app_with(0, [(5, 0, 400), (17, 0, 400)]), visited = Set<Spot>()
   app.bet()
   while app.glass.find(:favorite) is some(spot) {
     visited.add(spot)
@@ -157,7 +165,7 @@ fn is_gold(color: Color) -> Bool {
 
 test "a track is gold from where you picked the drop, even if it slides at once" {
   is_picked = each(true, false)
-  var app = ride_with(0, [(20, 0, 4000)])
+  var app = app_with(0, [(20, 0, 4000)])
   app.finger = at(20, 0)
   if is_picked { app.bet() }
   app.move_finger(10, 0)
@@ -170,7 +178,7 @@ type Shift = Int where -2 <= it <= 2
 
 test "every trail that your drop leaves is on its path" (seed: u32, shift: Shift, extra: u8) {
   // The lower drop can only slide away from yours. If they merge, it's before that one moves.
-  var app = ride_with(0, [(20, 0, 3900 + extra), (20 + shift, 2, 4000)])
+  var app = app_with(0, [(20, 0, 3900 + extra), (20 + shift, 2, 4000)])
   app.rng = random.new(seed)
   app.finger = at(20, 0)
   app.bet()
@@ -182,7 +190,7 @@ test "every trail that your drop leaves is on its path" (seed: u32, shift: Shift
 }
 
 test "a drop that swallows yours and slides on in the same tick leaves a gold trail" {
-  var app = ride_with(0, [(20, 0, 3900), (20, 2, 4000)])
+  var app = app_with(0, [(20, 0, 3900), (20, 2, 4000)])
   app.rng = random.new(8302454)
   app.finger = at(20, 0)
   app.bet()
@@ -192,7 +200,7 @@ test "a drop that swallows yours and slides on in the same tick leaves a gold tr
 
 test "Tab skips a drop that the wind is already moving" {
   (speed, column) = each((0, 10), (120, 20))
-  var app = ride_with(speed, [(10, 0, 70), (20, 0, 5)])
+  var app = app_with(speed, [(10, 0, 70), (20, 0, 5)])
   app.point_at_contender()
   expect app.finger == at(column, 0)
 }

@@ -1,12 +1,6 @@
-fn at(column: Int, row: Int) -> Spot { Spot { column, row } }
-
-fn glass_with(raindrops: [(Int, Int, Volume)]) -> Glass {
-  var glass = Glass.new(20, 10, 1)
-  for (column, row, volume) in raindrops { glass.catch_rain(at(column, row), volume) }
-  glass
-}
-
 // Lists the column, row and volume of each drop.
+import ./samples { at, glass_with }
+
 fn Glass.layout(self) -> List<(Int, Int, Int)> {
   @drops.map((spot, drop) => (spot.column, spot.row, Int(drop.volume))).sorted()
 }

@@ -1,6 +1,7 @@
 // These tests play a match by its keys, and read it from the screen.
-import ./drop { Mark, Volume }
+import ./drop { Mark }
 import ./rides { Ride }
+import ./samples { at }
 
 // The first numbers on the screen after this word.
 fn Ride.figures(edit self, word: Str, count: Size) -> List<Int> {
@@ -103,16 +104,6 @@ test "y gives up only when it's asked, and q quits from the question and the las
   expect ride.session.has_quit()
 }
 
-fn at(column: Int, row: Int) -> Spot { Spot { column, row } }
-
-// Leaves only these drops on the glass, and the wax and soap.
-fn Ride.lay(edit self, raindrops: [(Int, Int, Volume)]) {
-  var glass = Glass.new(@app.glass.columns, @app.glass.rows, 1)
-  for spot, coating in @app.glass.coatings { glass.smear(spot, coating) }
-  for (column, row, volume) in raindrops { glass.catch_rain(at(column, row), volume) }
-  @app.glass = glass
-}
-
 // A new match in a parked car.
 fn new_match(columns: Int = 80, rows: Int = 24) -> Ride {
   var ride = Ride.new(columns, rows)
@@ -122,7 +113,7 @@ fn new_match(columns: Int = 80, rows: Int = 24) -> Ride {
 
 // Bets on one of two beads in the fourth row, which are too light to slide even on wax.
 fn Ride.bet(edit self, gap: Int = 12) {
-  @lay([(10, 3, 1), (10 + gap, 3, 1)])
+  lay(edit @app, [(10, 3, 1), (10 + gap, 3, 1)])
   @app.finger = at(10, 3)
   @press("\r")
 }
@@ -256,7 +247,7 @@ test "the race waits behind the question, and giving up scores nothing" {
 
 test "a bet takes the nearest drop that clings in the top seven of twenty rows" {
   var ride = new_match(52, 24)
-  ride.lay([(20, 19, 5), (20, 7, 5), (20, 5, 400), (26, 6, 5), (20, 0, 5), (38, 7, 5)])
+  lay(edit ride.app, [(20, 19, 5), (20, 7, 5), (20, 5, 400), (26, 6, 5), (20, 0, 5), (38, 7, 5)])
   ride.app.finger = at(20, 19)
   ride.press("\r")
   expect ride.spot(:favorite) == at(26, 6) and ride.spot(:rival) == at(38, 7)
@@ -266,7 +257,7 @@ test "if there's no drop for one of you, the screen says so, and no sweet or mar
   var ride = new_match(52, 24)
   (other, words) =
     each((at(20, 7), "No drop clings near the top."), (at(20, 6), "No drop for your sister."))
-  ride.lay([(other.column, other.row, 5)])
+  lay(edit ride.app, [(other.column, other.row, 5)])
   if other.row == 7 { ride.app.glass.catch_rain(at(30, 2), 400) }
   ride.app.glass.pick(:rival, other)
   (glass, news) = (copy ride.app.glass, ride.news())
@@ -286,7 +277,7 @@ test "your sister passes over a sliding drop in a match, but not in free play" {
   var ride = Ride.new()
   ride.app.finger = at(22, 2)
   ride.press("{keys}w\x1b")
-  ride.lay([(10, 2, 70), (22, 2, 70), (40, 2, 30)])
+  lay(edit ride.app, [(10, 2, 70), (22, 2, 70), (40, 2, 30)])
   ride.app.finger = at(10, 2)
   ride.press("\r")
   expect ride.spot(:favorite) == at(10, 2) and ride.spot(:rival) == hers
@@ -296,7 +287,7 @@ test "if every other drop is sliding, there's none for your sister, and no sweet
   var ride = new_match()
   ride.app.finger = at(22, 2)
   ride.press("w")
-  ride.lay([(10, 2, 70), (22, 2, 70)])
+  lay(edit ride.app, [(10, 2, 70), (22, 2, 70)])
   ride.app.finger = at(10, 2)
   glass = copy ride.app.glass
   ride.press("\r")
@@ -375,7 +366,7 @@ fn Ride.put(edit self, mark: Mark, row: Int) {
     if each == mark { Spot { ..@spot(each), row } } else { @spot(each) }
   })
 
-  @lay(spots.map(spot => (spot.column, spot.row, 1)))
+  lay(edit @app, spots.map(spot => (spot.column, spot.row, 1)))
   for each in Mark.all { @app.glass.pick(each, spots[Int(each)]) }
 }
 

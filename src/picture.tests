@@ -1,12 +1,12 @@
 import extra/tui { Color }
+import ./app { beaded_app }
 import ./forces
 
 const night = rgb(0, 0, 0)
 
-// A ride with a few seconds of rain, a bet, and a patch each of wax and soap.
-fn rainy_ride(seed: u32) -> App {
-  var app = App.new(seed)
-  app.fit(60, 20)
+// An App with a few seconds of rain, a bet, and a patch each of wax and soap.
+fn rainy_app(seed: u32) -> App {
+  var app = beaded_app(60, 20, seed)
   app.press_finger(:wax)
   app.move_finger(0, 10)
   app.press_finger(:soap)
@@ -48,7 +48,7 @@ fn expected_glyph(app: App, spot: Spot) -> Str {
 }
 
 test "every cell shows what's on the glass there" {
-  var app = rainy_ride(1), seen = Set<Char>()
+  var app = rainy_app(1), seen = Set<Char>()
   for _ in 0..4 { app.slow_down() }
   while app.speed < forces.top_speed {
     for _ in 0..30 { app.tick() }
@@ -74,7 +74,7 @@ fn is_by_finger(app: App, spot: Spot) -> Bool {
 }
 
 test "drops and tracks take the color of the light, but the marks and your track keep their own" {
-  var app = rainy_ride(1)
+  var app = rainy_app(1)
   (red, blue) = (rgb(255, 0, 0), rgb(0, 0, 255))
   for spot in app.glass.drops.keys() + app.glass.films.keys() {
     if is_by_finger(app, spot) { continue }
@@ -105,8 +105,7 @@ fn bead_colors(app: App) -> List<Color> {
 fn is_warm(color: Color) -> Bool { color is :rgb(red, _, blue) and Int(red) > Int(blue) + 40 }
 
 test "as the lights pass, beads on the screen turn warm and cool again" {
-  var app = App.new(1), warm_counts = List<Int>()
-  app.fit(40, 20)
+  var app = beaded_app(40, 20), warm_counts = List<Int>()
   for _ in 0..20 {
     warm_counts.push(bead_colors(app).count(color => is_warm(color)))
     for _ in 0..10 { app.tick() }

@@ -1,10 +1,5 @@
 // These tests read the sidebar as a player would, from its text.
-
-fn ride(seed: u32, columns: Size, rows: Size) -> App {
-  var app = App.new(seed)
-  app.fit(columns, rows)
-  app
-}
+import ./app { beaded_app }
 
 // The sidebar's rows, without their borders and padding.
 fn rows_of(app: App, height: Size = 24) -> List<Text> {
@@ -21,7 +16,7 @@ fn amount(rows: [Text], name: Str) -> Int {
 }
 
 test "the Water panel adds up, and each row is the water that it names" {
-  var app = ride(1, 30, 12)
+  var app = beaded_app(30, 12)
   for _ in 0..10 {
     for _ in 0..40 { app.tick() }
     rows = rows_of(app)
@@ -37,7 +32,7 @@ test "the Water panel adds up, and each row is the water that it names" {
 
 test "a runner's rows give its volume, its pull with the wind, and the grip that holds it" {
   is_heavy = each(false, true)
-  var app = ride(1, 30, 12), states = Set<Text>()
+  var app = beaded_app(30, 12), states = Set<Text>()
   if is_heavy { app.point_at_contender() }
   app.bet()
   for _ in 0..4 { app.slow_down() }
@@ -69,7 +64,7 @@ test meter {
 }
 
 test "a runner is not picked, out of sight or off the glass" {
-  var app = ride(1, 30, 12)
+  var app = beaded_app(30, 12)
   expect rows_of(app)[1..5] == ["★ Yours", "not picked", "◆ Hers", "not picked"]
   app.bet()
   app.fit(5, 12)
@@ -87,7 +82,7 @@ test "a runner is off the glass only once it has finished, and not picked if the
   moves: List<Move>,
 ) {
   set_time_limit(120s)
-  var app = ride(seed, 16, 4), finished_before_bet = 0
+  var app = beaded_app(16, 4, seed), finished_before_bet = 0
   for _ in 0..8 { app.speed_up() }
   for move in moves {
     race = app.race
@@ -119,7 +114,7 @@ test "a runner is off the glass only once it has finished, and not picked if the
 }
 
 test "when rows are short, the runners get them first, then Water, then Finishers" {
-  var app = ride(1, 30, 12)
+  var app = beaded_app(30, 12)
   app.bet()
   finisher_count = each(0, 1)
   while app.finishers.kept.size < finisher_count { app.tick() }
@@ -141,7 +136,7 @@ table news(is_yours_off: Bool, is_hers_off: Bool) -> Str {
 }
 
 test "the headline and the score go to whichever drop left the glass first" {
-  var app = ride(1, 14, 8), told = Map<Text, Int>(), has_merged = false
+  var app = beaded_app(14, 8), told = Map<Text, Int>(), has_merged = false
   expect headline(app).starts_with("The arrows move your finger.")
   for _ in 0..40 {
     app.bet()

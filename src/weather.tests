@@ -1,16 +1,17 @@
 import ./forces { Coating }
+import ./samples { at }
 
-fn at(column: Int, row: Int) -> Spot { Spot { column, row } }
+// Where the one drop on this glass is after each tick until it finishes, without rain.
+fn course(take glass: Glass, speed: Speed, seed: Int) -> List<Spot> {
+  var rng = random.new(seed), spots = glass.drops.keys()
+  while run_drops(edit glass, edit rng, speed).is_empty() { spots.push(glass.drops.key_at(0)) }
+  spots
+}
 
-// Lets one heavy drop run down a window without rain, and returns the spots that it passed.
+// The course of a heavy drop that lands here, with each spot just once.
 fn path_from(start: Spot, take glass: Glass, speed: Speed, seed: Int) -> List<Spot> {
-  var rng = random.new(seed), path: List<Spot> = [start]
   glass.catch_rain(start, 400)
-  while run_drops(edit glass, edit rng, speed).is_empty() {
-    path.push_unique(glass.drops.key_at(0))
-  }
-
-  path
+  Set.of(course(glass, speed, seed)).keys()
 }
 
 // How far to the right twenty drops end up, in all.
@@ -225,25 +226,18 @@ fn beside_hidden(coating: Coating, is_wet: Bool, seed: Int) -> Glass {
   glass
 }
 
-// Where the one drop is after each tick until it finishes, in a parked car without rain.
-fn course(take glass: Glass, seed: Int) -> List<Spot> {
-  var rng = random.new(seed), spots = glass.drops.keys()
-  while run_drops(edit glass, edit rng, 0).is_empty() { spots.push(glass.drops.key_at(0)) }
-  spots
-}
-
 test "beside hidden wax or soap, a drop takes the same course in the same time as without it" {
   coating = each(Coating.wax, :soap)
   for seed in 0..200 {
-    expect course(beside_hidden(coating, false, seed), seed)
-      == course(beside_hidden(:bare, false, seed), seed)
+    expect course(beside_hidden(coating, false, seed), 0, seed)
+      == course(beside_hidden(:bare, false, seed), 0, seed)
   }
 }
 
 test "beside a hidden trail, a drop leaves with its first step one time in ten, as on dry glass" {
   is_wet = each(false, true)
   exits = List
-    .filled_by(200, seed => course(beside_hidden(:bare, is_wet, seed), seed))
+    .filled_by(200, seed => course(beside_hidden(:bare, is_wet, seed), 0, seed))
     .count(spots => spots.all(spot => spot == at(49, 2)))
   expect 10 <= exits <= 30
 }
@@ -252,7 +246,7 @@ test "hidden wax draws a drop in again once it's back in sight" {
   for seed in 0..200 {
     var glass = beside_hidden(:wax, false, seed)
     glass.resize(60, 20)
-    expect course(glass, seed).first_where(spot => spot != at(49, 2)) == at(50, 3)
+    expect course(glass, 0, seed).first_where(spot => spot != at(49, 2)) == at(50, 3)
   }
 }
 

@@ -1,10 +1,7 @@
 // These tests read the help card as a player would, by the keys and from the screen.
+import ./keyboard { down, escape, page_down, page_up, up }
 import ./rides { Ride }
 
-const up = "\x1b[A"
-const down = "\x1b[B"
-const page_up = "\x1b[5~"
-const page_down = "\x1b[6~"
 const hint = "Up and Down scroll"
 
 fn ride_with_help(columns: Int, rows: Int, is_in_match: Bool) -> Ride {
@@ -62,7 +59,7 @@ test "scrolling the card doesn't move the finger or smear, even when the keys co
   var ride = Ride.new(columns, rows)
   ride.press("p" + each("w", "mw"))
   before = copy ride.app
-  ride.press("?{down.repeat(30)}{up}\x1b")
+  ride.press("?{down.repeat(30)}{up}{escape}")
   expect not ride.says("How to play") and ride.app.finger == before.finger
   expect ride.app.glass == before.glass and ride.app.smearing == before.smearing
 }

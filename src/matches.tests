@@ -1,5 +1,6 @@
 // These tests play a match by its keys, and read it from the screen.
 import ./drop { Mark }
+import ./keyboard { escape }
 import ./rides { Ride }
 import ./samples { at }
 
@@ -64,7 +65,7 @@ test "a match can be read on any screen from 52 by 14, and leaves the glass its 
   size = (ride.app.glass.columns, ride.app.glass.rows)
   if (columns, rows) == (52, 24) { expect size == (50, 20) }
 
-  for keys in ["m", "p", "m", "y", "m", "my", "\x1b"] {
+  for keys in ["m", "p", "m", "y", "m", "my", escape] {
     ride.press(keys)
     ride.wait(100ms)
     expect (ride.app.glass.columns, ride.app.glass.rows) == size
@@ -79,8 +80,8 @@ test "a match can be read on any screen from 52 by 14, and leaves the glass its 
 test "the ride waits behind the question and the last card, and then goes on as it was" {
   is_paused = each(false, true)
   (opening, words, closing) = each(
-    ("m", "Do you give up?", "\x1b"),
-    ("my", "Your sister won the match.", "\x1b"),
+    ("m", "Do you give up?", escape),
+    ("my", "Your sister won the match.", escape),
     ("my", "Races: 0 won, 0 lost, 0 tied", "m"),
   )
   var ride = Ride.new()
@@ -98,7 +99,7 @@ test "the ride waits behind the question and the last card, and then goes on as 
 
 test "y gives up only when it's asked, and q quits from the question and the last card" {
   var ride = Ride.new()
-  ride.press("ymy\x1b")
+  ride.press("ymy{escape}")
   expect ride.app.game?.phase == :playing
   ride.press(each("m", "my") + "q")
   expect ride.session.has_quit()
@@ -225,14 +226,14 @@ test "the race waits behind the question, and giving up scores nothing" {
   glass = copy ride.app.glass
   ride.wait(25s)
   expect ride.app.glass == glass
-  ride.press("\x1b")
+  ride.press(escape)
   ride.wait(100ms)
   expect ride.app.glass != glass and ride.app.has_bet_on() and ride.sweets() == [7, 7, 6]
 
   ride.press("my")
   expect ride.says("Your sister won the match.") and ride.says("Races: 0 won, 0 lost, 0 tied")
   expect ride.sweets() == [7, 7, 6] and ride.news() == "You gave up, so nobody takes the pot."
-  ride.press("\x1b")
+  ride.press(escape)
   expect ride.news().starts_with("Back to free play.")
   for mark in Mark.all { ride.wait_for_finish(mark) }
   expect ride.says("You 0, sis 0, tied 0")
@@ -276,7 +277,7 @@ test "your sister passes over a sliding drop in a match, but not in free play" {
   (keys, hers) = each(("----m", at(40, 2)), ("----", at(22, 2)))
   var ride = Ride.new()
   ride.app.finger = at(22, 2)
-  ride.press("{keys}w\x1b")
+  ride.press("{keys}w{escape}")
   lay(edit ride.app, [(10, 2, 70), (22, 2, 70), (40, 2, 30)])
   ride.app.finger = at(10, 2)
   ride.press("\r")
@@ -479,7 +480,7 @@ test "u can't take back her dab, even once the match is over" {
   ride.bet()
   ride.put(:favorite, 5)
   ride.wait(50ms)
-  ride.press(each("", "my\x1b"))
+  ride.press(each("", "my{escape}"))
   ride.press("u")
   expect ride.says("Nothing to take back.") and is_patch(ride.app.glass, at(22, 3), :wax)
 }
@@ -492,14 +493,14 @@ test "taking back the cleaning restores the cells that she has waxed since, and 
   ride.put(:favorite, 5)
   ride.wait(50ms)
   expect is_patch(ride.app.glass, at(22, 3), :wax)
-  ride.press("my\x1bu")
+  ride.press("my{escape}u")
   expect is_patch(ride.app.glass, at(23, 3), :soap) and ride.patch_size(:wax) == 3
 }
 
 test "she does nothing in free play, or once a race is over" {
   var ride = new_match()
   is_free_play = each(true, false)
-  if is_free_play { ride.press("my\x1b") }
+  if is_free_play { ride.press("my{escape}") }
   ride.bet()
   if not is_free_play { ride.resize(80, 25) }
   ride.run_off(:favorite)
@@ -544,7 +545,7 @@ test "winning heaps the card with all 20 sweets, which twinkle, and losing gets 
   expect ride.screen() == screen and (ride.frame().runs() != colors) == (winner is :favorite)
 }
 
-// The sweets as the ticket has them, worked out from the keys and from which drop was pushed.
+// A plain count of the sweets, worked out from the keys and from which drop was pushed.
 data Model {
   yours: Int = 10,
   hers: Int = 10,
@@ -596,7 +597,7 @@ test "any match agrees with a plain count of its sweets" (moves: List<Move>) {
         if ride.app.glass.coatings != coatings { dabs -= 1 }
       }
       :step => ride.press("L")
-      :hesitate => ride.press("m\x1b")
+      :hesitate => ride.press("m{escape}")
     }
 
     expect ride.sweets() == [model.yours, model.hers, model.pot] and ride.stake() == model.stake

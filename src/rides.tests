@@ -64,6 +64,11 @@ pub fn Ride.wait_for_finish(edit self, mark: Mark) {
   while @app.glass.find(mark) is not none { @wait(tick) }
 }
 
+// Waits until this many drops have finished since the ride began.
+pub fn Ride.wait_for_finishers(edit self, count: Int) {
+  while @app.finishers.kept.size < count { @wait(tick) }
+}
+
 pub fn Ride.patch_size(self, coating: Coating) -> Int {
   @app.glass.coatings.count((_, each) => each == coating)
 }

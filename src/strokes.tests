@@ -2,12 +2,9 @@
 import ./drop { Mark }
 import ./forces { Coating }
 import ./glass { Spot }
+import ./keyboard { down, escape, left, right }
 import ./rides { Ride }
 
-const left = "\x1b[D"
-const right = "\x1b[C"
-const down = "\x1b[B"
-const escape = "\x1b"
 const nothing = "Nothing to take back."
 
 fn paused_ride() -> Ride {
@@ -129,7 +126,7 @@ test "u works while the ride runs" {
 
 test "u does nothing behind the help card or the trees, and the stroke goes on after them" {
   var ride = Ride.new()
-  while ride.app.finishers.kept.is_empty() { ride.wait(50ms) }
+  ride.wait_for_finishers(1)
   ride.press("pw" + each("?", "t"))
   screen = ride.screen()
   ride.press("u")
@@ -230,7 +227,7 @@ test "u behind the help card is lost, and works once the card is closed" {
   expect ride.app.glass.coatings.is_empty()
 }
 
-// The ticket's strokes, as whole pictures of the wax and soap before and after each.
+// A plain model of the strokes, as whole pictures of the wax and soap before and after each.
 type Picture = Map<Spot, Coating>
 data Stroke { before: Picture, after: Picture }
 

@@ -1,6 +1,7 @@
 import colors { ColorSupport }
 import ./drop { Mark }
 import ./glass { Spot }
+import ./keyboard { down, escape, left, right, up, with_shift }
 import ./race { Score }
 import ./rides { Ride }
 
@@ -8,7 +9,7 @@ test "the window starts out beaded, and soon has tracks" {
   var ride = Ride.new()
   expect ride.screen().count("•") > 40
   ride.wait(10s)
-  expect ride.screen().contains("\u{2572}")
+  expect ride.says("\u{2572}")
 }
 
 test "p stops the rain, and starts it again" {
@@ -43,9 +44,9 @@ test "the glass follows the screen's size, and a squeeze loses no drop" {
 test "w smears wax wherever the finger goes, until it's pressed again" {
   var ride = Ride.new()
   ride.press("w")
-  expect ride.patch_size(:wax) == 11 and ride.screen().contains("Smearing wax")
-  ride.press("\x1b[C")
-  expect ride.patch_size(:wax) == 14 and ride.screen().contains("=")
+  expect ride.patch_size(:wax) == 11 and ride.says("Smearing wax")
+  ride.press(right)
+  expect ride.patch_size(:wax) == 14 and ride.says("=")
   ride.press("L")
   expect ride.patch_size(:wax) == 29
   ride.press("wjjj")
@@ -56,26 +57,26 @@ test "soap covers wax, e wipes both, and Esc lifts the finger" {
   var ride = Ride.new()
   ride.press("ws")
   expect ride.patch_size(:wax) == 0 and ride.patch_size(:soap) == 11
-  ride.press("\x1blllllll")
-  expect ride.patch_size(:soap) == 11 and ride.screen().contains("~")
+  ride.press("{escape}lllllll")
+  expect ride.patch_size(:soap) == 11 and ride.says("~")
   ride.press("ehhhhhhh")
   expect ride.app.glass.coatings.is_empty()
 }
 
 test "each arrow and letter moves the finger one cell, or five with Shift" {
-  (arrow, letter, across, down) =
-    each(("D", "h", -1, 0), ("B", "j", 0, 1), ("A", "k", 0, -1), ("C", "l", 1, 0))
+  (arrow, letter, columns, rows) =
+    each((left, "h", -1, 0), (down, "j", 0, 1), (up, "k", 0, -1), (right, "l", 1, 0))
   for (keys, cells) in [
-    ("\x1b[{arrow}", 1),
+    ("{arrow}", 1),
     ("{letter}", 1),
-    ("\x1b[1;2{arrow}", 5),
+    (with_shift(arrow), 5),
     (letter.upper_ascii(), 5),
   ] {
     var ride = Ride.new(80, 30)
     start = ride.app.finger
     ride.press(keys)
     expect ride.app.finger
-      == Spot { column: start.column + across * cells, row: start.row + down * cells }
+      == Spot { column: start.column + columns * cells, row: start.row + rows * cells }
   }
 }
 
@@ -83,7 +84,7 @@ test "the title says what the finger is smearing" {
   var ride = Ride.new()
   for (key, words) in [("w", "Smearing wax"), ("s", "Smearing soap"), ("e", "Wiping")] {
     ride.press(key)
-    expect ride.screen().contains("{words} ({key} to stop)")
+    expect ride.says("{words} ({key} to stop)")
   }
 }
 
@@ -99,7 +100,7 @@ test "while it's paused, the title still says what the finger is smearing, and n
   }
 
   ride.press("e")
-  expect ride.screen().contains("120 km/h ─ Paused (p to go on)")
+  expect ride.says("120 km/h ─ Paused (p to go on)")
 }
 
 test "you can smear and bet while it's paused" {
@@ -111,7 +112,7 @@ test "you can smear and bet while it's paused" {
 test "the sidebar needs 70 columns" {
   columns = each(69, 70)
   var ride = Ride.new(columns, 24)
-  expect ride.screen().contains("Water") == (columns == 70)
+  expect ride.says("Water") == (columns == 70)
 }
 
 test "a short screen has both rows for each runner" {
@@ -120,7 +121,7 @@ test "a short screen has both rows for each runner" {
   rows = ride.screen().lines()
   expect rows[1].contains("★ Yours #") and rows[2].contains(" pull ")
   expect rows[3].contains("◆ Hers #") and rows[4].contains(" pull ")
-  expect rows[6].contains("Water") and not ride.screen().contains("Finisher")
+  expect rows[6].contains("Water") and not ride.says("Finisher")
 }
 
 test "the finger and its smear stay on the glass" {
@@ -135,11 +136,11 @@ test "the finger and its smear stay on the glass" {
 test "+ and - change the speed, from parked to the top speed" {
   var ride = Ride.new()
   ride.press("+=")
-  expect ride.screen().contains(" 60 km/h")
+  expect ride.says(" 60 km/h")
   ride.press("+".repeat(20))
-  expect ride.screen().contains(" 120 km/h")
+  expect ride.says(" 120 km/h")
   ride.press("-".repeat(20))
-  expect ride.screen().contains(" 0 km/h")
+  expect ride.says(" 0 km/h")
 }
 
 test "the scenery passes at the car's speed" {
@@ -168,8 +169,8 @@ test "Tab and Enter bet on a drop, whose star is in sight until it finishes" {
 
   score = ride.app.score
   expect score.won + score.lost + score.tied == 1
-  expect ride.screen().contains("You {score.won}, sis {score.lost}, tied {score.tied}")
-  expect ride.screen().contains("off the glass")
+  expect ride.says("You {score.won}, sis {score.lost}, tied {score.tied}")
+  expect ride.says("off the glass")
 }
 
 // What the sidebar says under `Hers`.
@@ -205,17 +206,17 @@ test "Tab lifts the finger, so that it doesn't smear the drop that it finds" {
 test "a narrow screen has no sidebar, and still says how the race stands" {
   var ride = Ride.new(60, 20)
   ride.press("f")
-  expect ride.app.glass.columns == 58 and ride.screen().contains("First off the glass wins")
+  expect ride.app.glass.columns == 58 and ride.says("First off the glass wins")
 }
 
 test "t shows the favorite's whole tree, with a star on the bead that was picked" {
   var ride = Ride.new()
   ride.press("\t\r")
   picked = ride.app.race?.picked else panic("no bet")
-  while ride.app.glass.find(:favorite) is not none { ride.wait(tick) }
+  ride.wait_for_finish(:favorite)
   ride.wait(3s)
   finisher = ride.app.finishers.kept[ride.app.finishers.last_favorite() else panic("not kept")]
-  expect ride.screen().contains("Finisher {finisher.place} ★")
+  expect ride.says("Finisher {finisher.place} ★")
 
   ride.press("t")
   ride.resize(120, 400)
@@ -227,24 +228,24 @@ test "t shows the favorite's whole tree, with a star on the bead that was picked
 test "the arrows go through the finishers and scroll a tree, while the rain waits" {
   var ride = Ride.new()
   ride.press("t")
-  expect ride.app.open_tree is none and ride.screen().contains("None yet")
+  expect ride.app.open_tree is none and ride.says("None yet")
 
   ride.wait(10s)
   last = ride.app.finishers.kept.size
   fallen = ride.app.glass.ledger.fallen
-  ride.press("t\x1b[C")
+  ride.press("t{right}")
   ride.wait(1s)
-  expect ride.screen().contains("Finisher {last},") and ride.app.glass.ledger.fallen == fallen
-  ride.press("\x1b[D".repeat(last + 1))
+  expect ride.says("Finisher {last},") and ride.app.glass.ledger.fallen == fallen
+  ride.press(left.repeat(last + 1))
   ride.resize(80, 8)  // This is too short for the tree.
   top = ride.screen()
   expect top.contains("Finisher 1,")
-  ride.press("\x1b[B")
+  ride.press(down)
   expect ride.screen() != top
-  ride.press("\x1b[C")
-  expect ride.screen().contains("Finisher 2,")
+  ride.press(right)
+  expect ride.says("Finisher 2,")
 
-  ride.press("\x1b")
+  ride.press(escape)
   ride.wait(1s)
   expect ride.app.glass.ledger.fallen > fallen
 }
@@ -265,7 +266,7 @@ test "before the first finisher, t says that there's none, until the next key" {
   }
 
   ride.press("w")
-  expect not ride.screen().contains(no_trees) and ride.app.smearing is none
+  expect not ride.says(no_trees) and ride.app.smearing is none
 }
 
 test "t's notice leaves the bet's line and the first keys, and goes when a drop finishes" {
@@ -274,35 +275,35 @@ test "t's notice leaves the bet's line and the first keys, and goes when a drop 
   ride.resize(80, 25)
   ride.press("t")
   while ride.app.finishers.kept.is_empty() {
-    expect ride.screen().contains("{no_trees}  ? all keys  q quit") and ride.news() == called_off
+    expect ride.says("{no_trees}  ? all keys  q quit") and ride.news() == called_off
     ride.wait(tick)
   }
 
-  expect not ride.screen().contains(no_trees) and ride.app.open_tree is none
+  expect not ride.says(no_trees) and ride.app.open_tree is none
 }
 
 test "? explains the keys, and Esc goes back" {
   var ride = Ride.new()
-  expect ride.screen().contains("? all keys  q quit")
+  expect ride.says("? all keys  q quit")
   ride.press("?")
-  expect ride.screen().contains("start or stop smearing wax or soap, or wiping")
-  ride.press("\x1b")
-  expect not ride.screen().contains("How to play")
+  expect ride.says("start or stop smearing wax or soap, or wiping")
+  ride.press(escape)
+  expect not ride.says("How to play")
   ride.press("?q")
   expect ride.session.has_quit()
 }
 
 test "a narrow screen still says how to get help, quit and leave the trees" {
   var ride = Ride.new(each(20, 40, 72), 12)
-  expect ride.screen().contains("? all keys  q quit")
-  while ride.app.finishers.kept.is_empty() { ride.wait(tick) }
+  expect ride.says("? all keys  q quit")
+  ride.wait_for_finishers(1)
   ride.press("t")
-  expect ride.screen().contains("t back")
+  expect ride.says("t back")
 }
 
 test "q quits from the ride, the help card and the trees" {
   var ride = Ride.new(40, 10)
-  while ride.app.finishers.kept.is_empty() { ride.wait(tick) }
+  ride.wait_for_finishers(1)
   ride.press(each("", "?", "t"))
   expect not ride.session.has_quit()
   ride.press("q")
@@ -317,7 +318,7 @@ test "closing the help card on a narrow screen doesn't strand your drop" {
   ride.press("?")
   ride.wait(2s)
   expect ride.app.glass.find(:favorite)?.row == last_row
-  ride.press("\x1b")
+  ride.press(escape)
   ride.wait(2s)
   expect ride.app.glass.find(:favorite) is none and ride.bets_counted() == 1
 }
@@ -350,14 +351,14 @@ test "no keys, at any screen size, break the ride" (seed: u32, actions: List<Act
 test "only the screen's size sets the finish line, whichever key is pressed" {
   var ride = Ride.new(each(90, 73, 72, 70, 69, 60, 40, 25, 10), 16)
   ride.press("+".repeat(8))
-  while ride.app.finishers.kept.is_empty() { ride.wait(tick) }  // Now t has a tree to open.
+  ride.wait_for_finishers(1)  // Now t has a tree to open.
   size = (ride.app.glass.columns, ride.app.glass.rows)
   for event in ride.session.active_events() {
     ride.session.send_event(event)
     _ = ride.frame()
     ride.wait(tick)
     expect (ride.app.glass.columns, ride.app.glass.rows) == size
-    ride.press("\x1b")  // This closes whatever the key opened.
+    ride.press(escape)  // This closes whatever the key opened.
     ride.wait(tick)
     expect (ride.app.glass.columns, ride.app.glass.rows) == size
   }
@@ -397,14 +398,14 @@ test "hiding your sister's drop calls the bet off, and yours still gets its star
   ride.press("p\t\t\t\t\t\r")
   picked = ride.app.race?.picked else panic("no bet")
   ride.resize(80, 24)
-  expect ride.news() == called_off and ride.screen().contains("out of sight")
+  expect ride.news() == called_off and ride.says("out of sight")
 
   ride.press("p")
   ride.wait_for_finish(:favorite)
-  expect ride.screen().contains("You 0, sis 0, tied 0") and ride.news() == called_off
+  expect ride.says("You 0, sis 0, tied 0") and ride.news() == called_off
   ride.press("t")
   ride.resize(80, 400)
-  expect ride.screen().contains("★, made of") and ride.screen().contains("★ #{picked} ")
+  expect ride.says("★, made of") and ride.says("★ #{picked} ")
 }
 
 test "growing back doesn't revive a bet, and the next one counts" {
@@ -453,16 +454,15 @@ test "a win and its line outlast a resize" {
   ride.press("\t\r")
   ride.wait_for_finish(:favorite)
   ride.resize(90, 20)
-  expect ride.screen().contains("You 1, sis 0, tied 0")
-    and ride.news().starts_with("Your drop won!")
+  expect ride.says("You 1, sis 0, tied 0") and ride.news().starts_with("Your drop won!")
 }
 
 test "a resize behind the help card or the trees calls the bet off too" {
   var ride = Ride.new()
-  while ride.app.finishers.kept.is_empty() { ride.wait(tick) }
+  ride.wait_for_finishers(1)
   ride.press("\t\r" + each("?", "t"))
   ride.resize(80, 20)
-  ride.press("\x1b")
+  ride.press(escape)
   ride.wait(tick)
   expect ride.news() == called_off
 }
@@ -485,7 +485,7 @@ test "the ride waits behind the help card, and the bet is still on after it" {
   expect ride.app.score == Score {}
   expect ride.app.glass == glass and ride.frame().runs() == frame
 
-  ride.press("\x1b")
+  ride.press(escape)
   ride.wait(tick)
   expect ride.app.glass.ledger.fallen > glass.ledger.fallen
   expect ride.news().starts_with("First off the glass wins.")
@@ -496,7 +496,7 @@ test "closing the help card leaves a paused ride paused" {
   ride.press("p")
   before = ride.screen()
   ride.press("?")
-  ride.press(each("\x1b", "?"))
+  ride.press(each(escape, "?"))
   ride.wait(1s)
   expect ride.screen() == before and before.contains("Paused")
 }

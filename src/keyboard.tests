@@ -1,0 +1,11 @@
+// What a terminal sends for the keys that have no character of their own.
+
+pub const escape = "\x1b"
+pub const up = "\x1b[A"
+pub const down = "\x1b[B"
+pub const right = "\x1b[C"
+pub const left = "\x1b[D"
+pub const page_up = "\x1b[5~"
+pub const page_down = "\x1b[6~"
+
+pub fn with_shift(arrow: Str) -> Text { arrow.replace("[", "[1;2") }

@@ -22,6 +22,10 @@ pub fn lay(edit app: App, raindrops: [(Int, Int, Volume)]) {
   app.glass = glass
 }
 
+pub fn rain_on(edit app: App, spot: Spot, volume: Volume) { app.glass.catch_rain(spot, volume) }
+
+pub fn put_finger(edit app: App, spot: Spot) { app.finger = spot }
+
 test "the wind that moves a drop is the car's own" {
   // This drop is as heavy as the wax can hold, so the least wind takes it.
   speed = each(0, 40)

@@ -1,6 +1,7 @@
 // These tests read the help card as a player would, by the keys and from the screen.
 import ./keyboard { down, escape, page_down, page_up, up }
-import ./rides { Ride }
+import ./race { Score }
+import ./rides { Ride, tick }
 
 const hint = "Up and Down scroll"
 
@@ -41,6 +42,36 @@ fn all_words(is_in_match: Bool) -> List<Text> {
   words = words_of(ride.card())
   expect words.last_items(4).join(" ") == "Win all 20 sweets!" and not ride.says("…")
   words
+}
+
+test "? explains the keys, and Esc goes back" {
+  var ride = Ride.new()
+  expect ride.says("? all keys  q quit")
+  ride.press("?")
+  expect ride.says("start or stop smearing wax or soap, or wiping")
+  ride.press(escape)
+  expect not ride.says("How to play")
+  ride.press("?q")
+  expect ride.session.has_quit()
+}
+
+test "the card fits 80 by 24 above the list of keys, and explains the keys that work now" {
+  is_in_match = each(false, true)
+  var ride = Ride.new()
+  ride.press(each("", "p") + if is_in_match { "m?" } else { "?" })
+  for words in ["How to play", "arrows, hjkl", "~~~", "sets the stake", "Win all 20 sweets!"] {
+    expect ride.says(words)
+  }
+
+  expect not ride.says("…") and not ride.says("┃")  // Nothing is cut off, and nothing scrolls.
+  expect ride.screen().lines()[23].contains("close")
+  for words in ["smearing", "start a match", " u             take back a stroke"] {
+    expect ride.says(words) != is_in_match
+  }
+
+  for words in ["use a dab", "give up the match", "(u won't undo it)"] {
+    expect ride.says(words) == is_in_match
+  }
 }
 
 test "on a small screen, Down shows every word of the card, and Up leads back to its first line" {
@@ -98,4 +129,50 @@ test "the card follows a resize while it's open" {
   expect ride.says(hint) and words_of(ride.read_card()) == words_of(whole)
   ride.resize(80, 24)
   expect ride.card() == whole and not ride.says(hint)
+}
+
+test "the ride waits behind the help card, and the bet is still on after it" {
+  var ride = Ride.new()
+  ride.press("\t\r?")
+  (glass, frame) = (copy ride.app.glass, ride.frame().runs())
+  ride.wait(25s)
+  expect ride.app.score == Score {}
+  expect ride.app.glass == glass and ride.frame().runs() == frame
+
+  ride.press(escape)
+  ride.wait(tick)
+  expect ride.app.glass.ledger.fallen > glass.ledger.fallen
+  expect ride.news().starts_with("First off the glass wins.")
+}
+
+test "closing the help card leaves a paused ride paused" {
+  var ride = Ride.new()
+  ride.press("p")
+  before = ride.screen()
+  ride.press("?")
+  ride.press(each(escape, "?"))
+  ride.wait(1s)
+  expect ride.screen() == before and before.contains("Paused")
+}
+
+test "closing the help card on a narrow screen doesn't strand your drop" {
+  var ride = Ride.new(60, 20, seed: 2)
+  last_row = ride.app.glass.rows - 1
+  ride.press("\t\r")
+  while ride.app.glass.find(:favorite) is some(spot) and spot.row < last_row { ride.wait(tick) }
+  ride.press("?")
+  ride.wait(2s)
+  expect ride.app.glass.find(:favorite)?.row == last_row
+  ride.press(escape)
+  ride.wait(2s)
+  expect ride.app.glass.find(:favorite) is none and ride.bets_counted() == 1
+}
+
+test "u behind the help card is lost, and works once the card is closed" {
+  var ride = Ride.new()
+  ride.press("pw{escape}")
+  ride.press("?u{escape}")
+  expect ride.wax_and_soap() == (11, 0) and not ride.says("How to play")
+  ride.press("u")
+  expect ride.app.glass.coatings.is_empty()
 }

@@ -1,21 +1,8 @@
 // These tests play a match by its keys, and read it from the screen.
 import ./drop { Mark }
 import ./keyboard { escape }
-import ./rides { Ride }
+import ./rides { Ride, new_match, touching }
 import ./samples { at }
-
-// The first numbers on the screen after this word.
-fn Ride.figures(edit self, word: Str, count: Size) -> List<Int> {
-  rest = @screen().cut_text(word).1 else return []
-  rest.words().filter_map(each => each.trim_suffix(",").to_int()).first_items(count)
-}
-
-// Yours, hers and the pot.
-fn Ride.sweets(edit self) -> List<Int> { @figures("Sweets: you", 2) + @figures("  Pot", 1) }
-
-fn Ride.dabs(edit self) -> List<Int> { @figures("Dabs: you", 2) }
-
-fn Ride.stake(edit self) -> Int? { @figures("  Stake", 1).first() }
 
 test "m clears the glass and calls off the bet, but moves no water" {
   var ride = Ride.new()
@@ -104,35 +91,6 @@ test "y gives up only when it's asked, and q quits from the question and the las
   ride.press(each("m", "my") + "q")
   expect ride.session.has_quit()
 }
-
-// A new match in a parked car.
-fn new_match(columns: Int = 80, rows: Int = 24) -> Ride {
-  var ride = Ride.new(columns, rows)
-  ride.press("----m")
-  ride
-}
-
-// Bets on one of two beads in the fourth row, which are too light to slide even on wax.
-fn Ride.bet(edit self, gap: Int = 12) {
-  lay(edit @app, [(10, 3, 1), (10 + gap, 3, 1)])
-  @app.finger = at(10, 3)
-  @press("\r")
-}
-
-// Makes a marked drop so heavy that it runs, and waits for its finish.
-fn Ride.run_off(edit self, mark: Mark) {
-  @app.glass.catch_rain(@spot(mark), 4000)
-  @wait_for_finish(mark)
-}
-
-fn Ride.race(edit self, stake: Str, winner: Mark) {
-  @press(stake)
-  @bet()
-  @run_off(winner)
-}
-
-// With this gap between the beads, one that swells swallows the other, and they tie.
-const touching = 2
 
 test "a bet moves the stakes to the pot, can't be taken back, and pays its winner once" {
   var ride = new_match()
@@ -505,19 +463,6 @@ test "she does nothing in free play, or once a race is over" {
   if not is_free_play { ride.resize(80, 25) }
   ride.run_off(:favorite)
   expect ride.app.glass.coatings.is_empty()
-}
-
-test "the help card explains the match, fits 80 by 24, and names the keys that work now" {
-  is_in_match = each(false, true)
-  var ride = Ride.new()
-  ride.press(if is_in_match { "m?" } else { "?" })
-  for words in ["How to play", "arrows, hjkl", "~~~", "sets the stake", "Win all 20 sweets!"] {
-    expect ride.says(words)
-  }
-
-  expect not ride.says("…") and not ride.says("┃")  // Nothing is cut off, and nothing scrolls.
-  expect ride.says("smearing") != is_in_match and ride.says("start a match") != is_in_match
-  expect ride.says("use a dab") == is_in_match and ride.says("give up the match") == is_in_match
 }
 
 test "the match can still be read with the help card or the trees open" {

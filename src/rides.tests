@@ -1,14 +1,15 @@
 // What the tests that play through the keys and read the screen have in common.
 import extra/term_ui as ui
 import extra/tui { Frame }
-import ./app { App }
+import ./app { App, lay, put_finger, rain_on }
 import ./drop { Mark }
 import ./forces { Coating }
 import ./glass { Spot }
+import ./samples { at }
 import ./view
 import ./weather
 
-const tick = 1s / weather.ticks_per_second
+pub const tick = 1s / weather.ticks_per_second
 
 // The program on a screen with no terminal.
 pub data Ride { app: App, session: ui.Session }
@@ -71,4 +72,48 @@ pub fn Ride.wait_for_finishers(edit self, count: Int) {
 
 pub fn Ride.patch_size(self, coating: Coating) -> Int {
   @app.glass.coatings.count((_, each) => each == coating)
+}
+
+pub fn Ride.wax_and_soap(self) -> (Int, Int) { (@patch_size(:wax), @patch_size(:soap)) }
+
+// A new match in a parked car.
+pub fn new_match(columns: Int = 80, rows: Int = 24) -> Ride {
+  var ride = Ride.new(columns, rows)
+  ride.press("----m")
+  ride
+}
+
+// The first numbers on the screen after this word.
+fn Ride.figures(edit self, word: Str, count: Size) -> List<Int> {
+  rest = @screen().cut_text(word).1 else return []
+  rest.words().filter_map(each => each.trim_suffix(",").to_int()).first_items(count)
+}
+
+// Yours, hers and the pot.
+pub fn Ride.sweets(edit self) -> List<Int> { @figures("Sweets: you", 2) + @figures("  Pot", 1) }
+
+pub fn Ride.dabs(edit self) -> List<Int> { @figures("Dabs: you", 2) }
+
+pub fn Ride.stake(edit self) -> Int? { @figures("  Stake", 1).first() }
+
+// Bets on one of two beads in the fourth row, which are too light to slide even on wax.
+pub fn Ride.bet(edit self, gap: Int = 12) {
+  lay(edit @app, [(10, 3, 1), (10 + gap, 3, 1)])
+  put_finger(edit @app, at(10, 3))
+  @press("\r")
+}
+
+// With this gap between the beads, one that swells swallows the other, and they tie.
+pub const touching = 2
+
+// Makes a marked drop so heavy that it runs, and waits for its finish.
+pub fn Ride.run_off(edit self, mark: Mark) {
+  rain_on(edit @app, @spot(mark), 4000)
+  @wait_for_finish(mark)
+}
+
+pub fn Ride.race(edit self, stake: Str, winner: Mark) {
+  @press(stake)
+  @bet()
+  @run_off(winner)
 }

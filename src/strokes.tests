@@ -13,8 +13,6 @@ fn paused_ride() -> Ride {
   ride
 }
 
-fn Ride.wax_and_soap(self) -> (Int, Int) { (@patch_size(:wax), @patch_size(:soap)) }
-
 test "u takes back a stroke, and says so when there's none, until the next key" {
   var ride = paused_ride()
   ride.press("w{right}{right}w")
@@ -207,24 +205,6 @@ test "a cleaning counts among the latest 20" {
   var ride = paused_ride()
   ride.press("ws".repeat(10) + "mmy{escape}")
   ride.take_back_all(List.filled_by(20, count => if count % 2 == 0 { (0, 11) } else { (11, 0) }))
-}
-
-test "the help card names u, and still leaves the list of keys in sight at 80 by 24" {
-  (keys, words) = each(("?", " u             take back a stroke"), ("m?", "(u won't undo it)"))
-  var ride = paused_ride()
-  ride.press(keys)
-  expect ride.says(words) and ride.says("How to play") and ride.says("Win all 20 sweets!")
-  expect not ride.says("…") and not ride.says("┃")  // Nothing is cut off, and nothing scrolls.
-  expect ride.screen().lines()[23].contains("close")
-}
-
-test "u behind the help card is lost, and works once the card is closed" {
-  var ride = paused_ride()
-  ride.press("w{escape}")
-  ride.press("?u{escape}")
-  expect ride.wax_and_soap() == (11, 0) and not ride.says("How to play")
-  ride.press("u")
-  expect ride.app.glass.coatings.is_empty()
 }
 
 // A plain model of the strokes, as whole pictures of the wax and soap before and after each.

@@ -2,7 +2,6 @@ import colors { ColorSupport }
 import ./drop { Mark }
 import ./glass { Spot }
 import ./keyboard { down, escape, left, right, up, with_shift }
-import ./race { Score }
 import ./rides { Ride }
 
 test "the window starts out beaded, and soon has tracks" {
@@ -282,17 +281,6 @@ test "t's notice leaves the bet's line and the first keys, and goes when a drop 
   expect not ride.says(no_trees) and ride.app.open_tree is none
 }
 
-test "? explains the keys, and Esc goes back" {
-  var ride = Ride.new()
-  expect ride.says("? all keys  q quit")
-  ride.press("?")
-  expect ride.says("start or stop smearing wax or soap, or wiping")
-  ride.press(escape)
-  expect not ride.says("How to play")
-  ride.press("?q")
-  expect ride.session.has_quit()
-}
-
 test "a narrow screen still says how to get help, quit and leave the trees" {
   var ride = Ride.new(each(20, 40, 72), 12)
   expect ride.says("? all keys  q quit")
@@ -308,19 +296,6 @@ test "q quits from the ride, the help card and the trees" {
   expect not ride.session.has_quit()
   ride.press("q")
   expect ride.session.has_quit()
-}
-
-test "closing the help card on a narrow screen doesn't strand your drop" {
-  var ride = Ride.new(60, 20, seed: 2)
-  last_row = ride.app.glass.rows - 1
-  ride.press("\t\r")
-  while ride.app.glass.find(:favorite) is some(spot) and spot.row < last_row { ride.wait(tick) }
-  ride.press("?")
-  ride.wait(2s)
-  expect ride.app.glass.find(:favorite)?.row == last_row
-  ride.press(escape)
-  ride.wait(2s)
-  expect ride.app.glass.find(:favorite) is none and ride.bets_counted() == 1
 }
 
 type Extent = Int where 0 <= it <= 90
@@ -475,28 +450,4 @@ test "a tick that's due with a resize doesn't see a half-finished layout" {
     ride.wait(2 * tick)
     expect ride.news().starts_with("First off the glass wins.")
   }
-}
-
-test "the ride waits behind the help card, and the bet is still on after it" {
-  var ride = Ride.new()
-  ride.press("\t\r?")
-  (glass, frame) = (copy ride.app.glass, ride.frame().runs())
-  ride.wait(25s)
-  expect ride.app.score == Score {}
-  expect ride.app.glass == glass and ride.frame().runs() == frame
-
-  ride.press(escape)
-  ride.wait(tick)
-  expect ride.app.glass.ledger.fallen > glass.ledger.fallen
-  expect ride.news().starts_with("First off the glass wins.")
-}
-
-test "closing the help card leaves a paused ride paused" {
-  var ride = Ride.new()
-  ride.press("p")
-  before = ride.screen()
-  ride.press("?")
-  ride.press(each(escape, "?"))
-  ride.wait(1s)
-  expect ride.screen() == before and before.contains("Paused")
 }

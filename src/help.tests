@@ -64,7 +64,7 @@ test "the card fits 80 by 24 above the list of keys, and explains the keys that 
   }
 
   expect not ride.says("…") and not ride.says("┃")  // Nothing is cut off, and nothing scrolls.
-  expect ride.screen().lines()[23].contains("close")
+  expect ride.last_line().contains("close")
   for words in ["smearing", "start a match", " u             take back a stroke"] {
     expect ride.says(words) != is_in_match
   }
@@ -175,4 +175,20 @@ test "u behind the help card is lost, and works once the card is closed" {
   expect ride.wax_and_soap() == (11, 0) and not ride.says("How to play")
   ride.press("u")
   expect ride.app.glass.coatings.is_empty()
+}
+
+test "in a match, the ride's keys wait behind the help card" {
+  var ride = Ride.new()
+  ride.wait_for_finishers(3)
+  ride.press("pm" + "tlhhhl" + "mw3\r+p?" + "t")  // The same keys have waited behind the trees.
+  (before, screen) = (copy ride.app, ride.screen())
+  for key in "?my3w\r+tp".chars {
+    ride.press("{key}")
+    expect ride.says("How to play")
+  }
+
+  ride.press(escape)
+  expect ride.screen() == screen
+  expect ride.app.finger == before.finger and ride.app.glass == before.glass
+  expect ride.app.game == before.game
 }

@@ -11,6 +11,9 @@ import ./weather
 
 pub const tick = 1s / weather.ticks_per_second
 
+// The line under the window once a resize has called off a bet in free play.
+pub const called_off = "Resized, so the bet is off. Tab finds another."
+
 // The program on a screen with no terminal.
 pub data Ride { app: App, session: ui.Session }
 
@@ -48,6 +51,9 @@ pub fn Ride.resize(edit self, columns: Int, rows: Int) {
 
 // The line under the window.
 pub fn Ride.news(edit self) -> Text { @screen().lines().reversed()[1] }
+
+// The line under that, with the dabs, any notice and the list of keys.
+pub fn Ride.last_line(edit self) -> Text { @screen().lines().reversed()[0] }
 
 pub fn Ride.says(edit self, words: Str) -> Bool { @screen().contains(words) }
 

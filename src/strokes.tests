@@ -25,7 +25,7 @@ test "u takes back a stroke, and says so when there's none, until the next key" 
 
   ride.press("u")
   ride.wait(5s)
-  expect ride.screen().lines()[23].starts_with("{nothing}  ? all keys  q quit")
+  expect ride.last_line().starts_with("{nothing}  ? all keys  q quit")
   ride.press(left)
   expect not ride.says(nothing)
 }
@@ -54,6 +54,16 @@ test "a cell that a stroke crosses twice gets back what it had before the stroke
   expect ride.wax_and_soap() == (14, 0)
   ride.press("u")
   expect ride.wax_and_soap() == (0, 11) and ride.app.glass.coatings == soaped
+}
+
+test "a stroke goes on through a bet, a change of speed, a pause and a resize" {
+  var ride = paused_ride()
+  ride.press("wl\rl+lppl")
+  expect ride.wax_and_soap() == (23, 0)
+  ride.resize(80, 25)
+  ride.press("l")
+  expect ride.wax_and_soap() == (26, 0)
+  ride.take_back_all([(0, 0)])
 }
 
 test "a stroke that changed no cell doesn't count" {

@@ -1,4 +1,6 @@
 // Drop 2 was picked, swallowed 3 and 4, and was swallowed by 1.
+import ./rides { Ride }
+
 fn sample() -> Finisher {
   var root = Drop.new(1, 50), picked = Drop.new(2, 9)
   picked.set_mark(:favorite, true)
@@ -32,4 +34,27 @@ test "a summary has the drops that the finisher swallowed itself, as far as they
     session.render((edit provider) => with ui.View = edit provider { summary(sample(), rows) })
   whole: List<Str> = ["#1 60 µl", "├─★ #2 12 µl", "└─#5 4 µl"]
   expect frame.text().trim_end().lines().map(line => line.trim_end()) == whole.first_items(rows)
+}
+
+test "in a match, h and l go through the finishers, and the ride's keys wait behind the trees" {
+  var ride = Ride.new()
+  ride.wait_for_finishers(3)
+  ride.press("pm")
+  before = copy ride.app
+  ride.press("t")
+  expect ride.says("Finisher 3,")
+  for (key, place) in [("l", 3), ("h", 2), ("h", 1), ("h", 1), ("l", 2)] {
+    ride.press(key)
+    expect ride.says("Finisher {place},")
+  }
+
+  for key in "mw3\r+p?".chars {
+    ride.press("{key}")
+    expect ride.says("Finisher 2,")
+  }
+
+  ride.press("t")
+  expect ride.says("40 km/h ─ Paused (p to go on)")
+  expect ride.app.finger == before.finger and ride.app.glass == before.glass
+  expect ride.sweets() == [10, 10, 0] and ride.dabs() == [5, 5] and ride.stake() == 1
 }

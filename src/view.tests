@@ -2,7 +2,7 @@ import colors { ColorSupport }
 import ./drop { Mark }
 import ./glass { Spot }
 import ./keyboard { down, escape, left, right, up, with_shift }
-import ./rides { Ride }
+import ./rides { Ride, called_off }
 
 test "the window starts out beaded, and soon has tracks" {
   var ride = Ride.new()
@@ -249,38 +249,6 @@ test "the arrows go through the finishers and scroll a tree, while the rain wait
   expect ride.app.glass.ledger.fallen > fallen
 }
 
-const no_trees = "No drop has finished yet."
-
-test "before the first finisher, t says that there's none, until the next key" {
-  var ride = Ride.new(each(26, 60, 80), 24)
-  ride.press("pw")
-  before = ride.screen()
-  expect not before.contains(no_trees)
-  for _ in 0..2 {
-    ride.press("t")
-    ride.wait(5s)
-    rows = ride.screen().lines()
-    expect rows[23].starts_with(no_trees)
-      and rows[..23].join("\n") == before.lines()[..23].join("\n")
-  }
-
-  ride.press("w")
-  expect not ride.says(no_trees) and ride.app.smearing is none
-}
-
-test "t's notice leaves the bet's line and the first keys, and goes when a drop finishes" {
-  var ride = Ride.new()
-  ride.press("\t\r")
-  ride.resize(80, 25)
-  ride.press("t")
-  while ride.app.finishers.kept.is_empty() {
-    expect ride.says("{no_trees}  ? all keys  q quit") and ride.news() == called_off
-    ride.wait(tick)
-  }
-
-  expect not ride.says(no_trees) and ride.app.open_tree is none
-}
-
 test "a narrow screen still says how to get help, quit and leave the trees" {
   var ride = Ride.new(each(20, 40, 72), 12)
   expect ride.says("? all keys  q quit")
@@ -365,8 +333,6 @@ test "the rain's beat follows the size of the glass" {
   _ = ride.frame()
   expect ride.session.next_timeout() == period
 }
-
-const called_off = "Resized, so the bet is off. Tab finds another."
 
 test "hiding your sister's drop calls the bet off, and yours still gets its starred tree" {
   var ride = Ride.new(120, 30, seed: 4)

@@ -14,7 +14,7 @@ import ./weather
 
 const speed_step = 10
 
-pub type Refusal = bet_is_on | no_drop(NoDrop) | no_dabs | no_stroke
+pub type Refusal = bet_is_on | no_drop(NoDrop) | no_dabs | no_stroke | no_tree
 
 pub type App {
   pub readonly glass: Glass,
@@ -32,11 +32,9 @@ pub type App {
   pub readonly finishers: Finishers = Finishers.new(),
   // The position in `finishers.kept` of the tree that fills the screen, if one does.
   pub readonly open_tree: Size? = none,
-  // Whether to say so if there's no tree to open.
-  pub has_asked_for_trees: Bool = false,
   // Why the latest key couldn't do its job.
-  pub refusal: Refusal? = none,
-  pub is_help_open: Bool = false,
+  pub readonly refusal: Refusal? = none,
+  pub readonly is_help_open: Bool = false,
   // The colors that the terminal can show.
   pub palette: ColorSupport = :true_color,
   rng: Rng,
@@ -228,6 +226,12 @@ pub fn App.speed_up(edit self) { @speed = min(@speed + speed_step, forces.top_sp
 
 pub fn App.slow_down(edit self) { @speed = max(@speed - speed_step, 0) }
 
+pub fn App.open_help(edit self) { @is_help_open = true }
+
+pub fn App.close_help(edit self) { @is_help_open = false }
+
+pub fn App.forget_refusal(edit self) { @refusal = none }
+
 pub fn App.has_bet_on(self) -> Bool { @race is some(current) and current.outcome is none }
 
 // In free play, a new bet calls off one that's undecided.
@@ -277,8 +281,8 @@ pub fn App.featured_tree(self) -> Size? {
 }
 
 pub fn App.open_trees(edit self) {
-  @has_asked_for_trees = true
   @open_tree = @featured_tree()
+  if @open_tree is none { @refusal = :no_tree }
 }
 
 pub fn App.close_trees(edit self) { @open_tree = none }

@@ -1,10 +1,11 @@
 // What the screen shows, and what each key does.
 import extra/term_ui as ui
-import extra/tui { Key, Run, Style }
-import ./app { App, Refusal }
+import extra/tui { Key, Run }
+import ./app { App }
 import ./forces { Coating }
 import ./help
 import ./last_card
+import ./notice
 import ./picture
 import ./scoreboard
 import ./sidebar
@@ -52,7 +53,7 @@ fn ride_screen(edit app: App) {
   ui.label(sidebar.headline(app))
 
   // These two are listed first, so that a narrow screen has room for them.
-  if ui.is_pressed(:char('?'), help: "all keys") { app.is_help_open = true }
+  if ui.is_pressed(:char('?'), help: "all keys") { app.open_help() }
   quit_key()
 
   match_keys(edit app)
@@ -74,7 +75,8 @@ fn ride_screen(edit app: App) {
   // the finish line.
   ui.row(height: :fixed(1), gap: 2, () => {
     if app.game is some(game) { whole_text(scoreboard.dabs(game)) }
-    notice(edit app)
+    if notice.text(app) is some(words) { whole_text([words]) }
+    notice.clear_at_next_key(edit app)
     ui.key_help()
   })
 }
@@ -83,35 +85,6 @@ fn ride_screen(edit app: App) {
 fn whole_text(take runs: List<Run>) {
   width = runs.sum(run => run.text.char_count())
   ui.styled_text(runs, wraps: false, width: :fixed(width))
-}
-
-// Why the latest key did nothing, for as long as that's still so.
-fn notice_words(app: App) -> Str? {
-  if app.has_asked_for_trees and app.finishers.kept.is_empty() {
-    return "No drop has finished yet."
-  }
-
-  refusal = try app.refusal
-  if refusal is :bet_is_on and not app.has_bet_on() { return none }
-  refusal_words(refusal)
-}
-
-// Each of these fits beside a match's dabs in 52 columns.
-table refusal_words(refusal: Refusal) -> Str {
-  :bet_is_on         => "A bet's a bet."
-  :no_drop(:for_you) => "No drop clings near the top."
-  :no_drop(:for_her) => "No drop for your sister."
-  :no_dabs           => "No dabs left."
-  :no_stroke         => "Nothing to take back."
-}
-
-// This goes beside the list of keys, since the line under the window is the bet's.
-fn notice(edit app: App) {
-  if notice_words(app) is some(text) { whole_text([Run { text, style: Style { bold: true } }]) }
-  ui.intercept_keys(_ => {
-    (app.has_asked_for_trees, app.refusal) = (false, none)
-    false  // The key still does its own job.
-  })
 }
 
 // The columns that the help card's border, its padding and its scroll bar take from its words.
@@ -127,9 +100,7 @@ fn help_dialog(edit app: App, columns: Size, rows: Size) {
   ui.dialog("help", title, width: :fixed(width), height: :fixed(min(height, rows)), () => {
     if app.game is some(game) { scoreboard.show(game) }
     ui.scroll_list("card", card.size, row => ui.styled_text(card[row], wraps: false))
-    if ui.is_pressed(:escape, help: "close") or ui.is_pressed(:char('?')) {
-      app.is_help_open = false
-    }
+    if ui.is_pressed(:escape, help: "close") or ui.is_pressed(:char('?')) { app.close_help() }
 
     quit_key()
   })

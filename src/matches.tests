@@ -31,14 +31,6 @@ test "m clears wax and soap that are out of sight too" {
   expect ride.app.glass.coatings.is_empty()
 }
 
-test "a match says nothing of a bet from before it" {
-  var ride = Ride.new(seed: 2)
-  ride.press("\t\r")
-  if each(true, false) { ride.resize(80, 25) } else { ride.wait_for_finish(:favorite) }
-  ride.press("m")
-  expect ride.news().starts_with("Tab finds a drop")
-}
-
 test "a newcomer can see that m starts a match" {
   var ride = Ride.new(each(32, 52, 80), 14)
   expect ride.says("m starts a match")

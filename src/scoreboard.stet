@@ -1,10 +1,9 @@
-// The words of a match: how it stands, and where the pot went.
+// A match's figures: the sweets, the pot, the stake and the dabs.
 import extra/term_ui as ui
 import extra/tui { Run, Style }
-import ./app { App }
 import ./drop { Mark }
 import ./picture
-import ./sweets { Match, all_sweets }
+import ./sweets { Match }
 
 fn figure(amount: Int) -> Run { Run { text: "{amount}", style: Style { bold: true } } }
 
@@ -38,27 +37,3 @@ pub fn show(game: Match) {
   ui.styled_text(sweets(game), wraps: false)
   ui.styled_text(dabs(game), wraps: false)
 }
-
-// The line under the window. Where the pot went comes within the first 51 columns.
-pub fn headline(app: App, game: Match) -> Text {
-  if game.phase == :won_by(:sister) and game.hers.sweets < all_sweets {
-    return if game.pot == 0 { "You gave up." } else { "You gave up, so nobody takes the pot." }
-  }
-
-  if not game.has_had_bet { return opening }
-
-  hint = if game.is_over() { "" } else { " Tab finds another." }
-  match app.race?.outcome {
-    some(:won) => "Your drop won! You take the pot of {game.prize}.{hint}"
-    some(:lost) => "Your sister's drop won. She takes the pot of {game.prize}.{hint}"
-    some(:tied) => "A dead heat! The pot of {game.pot} stays for the next race.{hint}"
-    some(:called_off) => "Resized, so the bet is off. The pot of {game.pot} stays.{hint}"
-    some(:abandoned) => opening
-    none if game.news_ticks > 0 => "Your sister waxed her drop!"
-    none if app.glass.find(:favorite) == app.glass.find(:rival) => "The two drops have merged!"
-    none if game.yours.dabs == 0 => "First off the glass wins the pot."
-    none => "First off the glass wins the pot. A dab of wax speeds a drop, and soap slows it."
-  }
-}
-
-const opening = "Tab finds a drop, 1 2 3 set the stake, Enter bets. Win all 20 sweets!"

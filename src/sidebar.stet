@@ -1,11 +1,10 @@
-// The words around the window: how the race stands, and where the water has gone.
+// The panels beside the window: how the race stands, and where the water has gone.
 import extra/term_ui as ui
 import extra/tui { Style }
 import ./app { App }
 import ./drop { Mark }
 import ./forces
 import ./picture
-import ./scoreboard
 import ./trees
 
 pub const width = 28
@@ -30,23 +29,6 @@ pub fn show(app: App, rows: Size) {
       ui.panel("Water", height: :fixed(rows_left), () => ledger(app))
     }
   })
-}
-
-// One line on the race, which is shown even when there's no room for the sidebar.
-pub fn headline(app: App) -> Text {
-  if app.game is some(game) { return scoreboard.headline(app, game) }
-
-  race = app.race
-    else return "The arrows move your finger. Tab finds a likely drop, and Enter bets on it."
-  match race.outcome {
-    some(:won) => "Your drop won! t shows its tree, and Tab finds another."
-    some(:lost) => "Your sister's drop got there first. Tab finds another."
-    some(:tied) => "A dead heat! t shows the tree, and Tab finds another."
-    some(:called_off) => "Resized, so the bet is off. Tab finds another."
-    some(:abandoned) => "Back to free play. Tab finds a likely drop, and Enter bets on it."
-    none if app.glass.find(:favorite) == app.glass.find(:rival) => "The two drops have merged!"
-    none => "First off the glass wins. Wax speeds a drop up, and soap holds it back."
-  }
 }
 
 table owner(mark: Mark) -> Str {

@@ -2,7 +2,7 @@
 import ./app { beaded_app }
 
 // The sidebar's rows, without their borders and padding.
-fn rows_of(app: App, height: Size = 24) -> List<Text> {
+pub fn rows_of(app: App, height: Size = 24) -> List<Text> {
   var session = ui.Session.new((width, height))
   frame = session.render((edit provider) => with ui.View = edit provider { show(app, height) })
   frame.text().lines().map(line => line.trim_prefix("│").trim_suffix("│").words().list().join(" "))
@@ -126,40 +126,4 @@ test "when rows are short, the runners get them first, then Water, then Finisher
     expect rows.filter(row => water.has(row)) == water.first_items(max(height - 8, 0))
     expect rows.any(row => row.contains("Finisher")) == (height >= 16)
   }
-}
-
-table news(is_yours_off: Bool, is_hers_off: Bool) -> Str {
-  true  | false => "Your drop won!"
-  false | true  => "Your sister's drop got there first."
-  true  | true  => "A dead heat!"
-  false | false => "First off the glass wins."
-}
-
-test "the headline and the score go to whichever drop left the glass first" {
-  var app = beaded_app(14, 8), told = Map<Text, Int>(), has_merged = false
-  expect headline(app).starts_with("The arrows move your finger.")
-  for _ in 0..40 {
-    app.bet()
-    while app.glass.find(:favorite) is some(yours) and app.glass.find(:rival) is some(hers) {
-      has_merged = has_merged or yours == hers
-      expect headline(app)
-        .starts_with(if yours == hers { "The two drops have merged!" } else { news(false, false) })
-      app.tick()
-    }
-
-    // The result stands, whatever the other drop goes on to do.
-    result = news(app.glass.find(:favorite) is none, app.glass.find(:rival) is none)
-    told.increment(result)
-    for _ in 0..40 {
-      expect headline(app).starts_with(result)
-      app.tick()
-    }
-
-    won = told.get(news(true, false)) else 0
-    lost = told.get(news(false, true)) else 0
-    tied = told.get(news(true, true)) else 0
-    expect rows_of(app)[0].contains("You {won}, sis {lost}, tied {tied}")
-  }
-
-  expect told.size == 3 and has_merged
 }

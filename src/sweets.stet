@@ -79,6 +79,9 @@ pub fn Match.new() -> Match { Match {} }
 
 pub fn Match.is_over(self) -> Bool { @phase is :won_by(_) }
 
+// Giving up is the only way for your sister to win without holding all the sweets.
+pub fn Match.is_given_up(self) -> Bool { @phase == :won_by(:sister) and @hers.sweets < all_sweets }
+
 pub fn Match.set_stake(edit self, stake: Stake) { @stake = stake }
 
 pub fn Match.put_in_stakes(edit self) {

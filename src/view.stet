@@ -3,6 +3,7 @@ import extra/term_ui as ui
 import extra/tui { Key, Run }
 import ./app { App }
 import ./forces { Coating }
+import ./headline
 import ./help
 import ./last_card
 import ./notice
@@ -50,7 +51,7 @@ fn ride_screen(edit app: App) {
     if app.is_help_open { help_dialog(edit app, columns, rows + rows_under_window) }
   }))
 
-  ui.label(sidebar.headline(app))
+  ui.label(headline.text(app))
 
   // These two are listed first, so that a narrow screen has room for them.
   if ui.is_pressed(:char('?'), help: "all keys") { app.open_help() }

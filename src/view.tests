@@ -390,14 +390,6 @@ test "a resize that leaves the glass the same size calls off nothing" {
   expect ride.bets_counted() == 1
 }
 
-test "a win and its line outlast a resize" {
-  var ride = Ride.new(seed: 2)
-  ride.press("\t\r")
-  ride.wait_for_finish(:favorite)
-  ride.resize(90, 20)
-  expect ride.says("You 1, sis 0, tied 0") and ride.news().starts_with("Your drop won!")
-}
-
 test "a resize behind the help card or the trees calls the bet off too" {
   var ride = Ride.new()
   ride.wait_for_finishers(1)

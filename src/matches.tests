@@ -246,15 +246,6 @@ test "if every other drop is sliding, there's none for your sister, and no sweet
   expect ride.app.glass == glass and ride.app.race is none
 }
 
-test "1, 2 and 3 do nothing in free play" {
-  var ride = Ride.new()
-  before = ride.screen()
-  ride.press("123")
-  expect ride.screen() == before
-  ride.press("m")
-  expect ride.stake() == 1
-}
-
 test "each dab that changes a cell costs one of five, and moving smears nothing" {
   var ride = Ride.new()
   ride.press("mpJ")

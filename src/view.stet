@@ -1,10 +1,11 @@
 // What the screen shows, and what each key does.
 import extra/term_ui as ui
-import extra/tui { Key, Run }
+import extra/tui { Run }
 import ./app { App }
 import ./forces { Coating }
 import ./headline
 import ./help
+import ./keys
 import ./last_card
 import ./notice
 import ./picture
@@ -28,18 +29,11 @@ pub fn show(edit app: App) {
   if app.open_tree is some(at) { tree_screen(edit app, at) } else { ride_screen(edit app) }
 }
 
-fn quit_key() {
-  if ui.is_pressed(:char('q'), help: "quit") { ui.quit() }
-}
-
 // The rain waits while this is open, so the list of finishers holds still.
 fn tree_screen(edit app: App, at: Size) {
   trees.in_full(app.finishers.kept[at])
   if app.game is some(game) { scoreboard.show(game) }
-  if ui.is_pressed(:left, help: "earlier") or ui.is_pressed(:char('h')) { app.turn_tree(-1) }
-  if ui.is_pressed(:right, help: "later") or ui.is_pressed(:char('l')) { app.turn_tree(1) }
-  if ui.is_pressed(:char('t'), help: "back") or ui.is_pressed(:escape) { app.close_trees() }
-  quit_key()
+  keys.on_trees(edit app)
   ui.key_help()
 }
 
@@ -53,19 +47,7 @@ fn ride_screen(edit app: App) {
 
   ui.label(headline.text(app))
 
-  // These two are listed first, so that a narrow screen has room for them.
-  if ui.is_pressed(:char('?'), help: "all keys") { app.open_help() }
-  quit_key()
-
-  match_keys(edit app)
-  if ui.is_pressed(:tab) { app.point_at_contender() }
-  bet_hint = if app.game is not none and app.has_bet_on() { "" } else { "bet" }
-  if ui.is_pressed(:enter, help: bet_hint) or ui.is_pressed(:char('f')) { app.bet() }
-  finger_keys(edit app)
-  if ui.is_pressed(:char('+'), help: "faster") or ui.is_pressed(:char('=')) { app.speed_up() }
-  if ui.is_pressed(:char('-'), help: "slower") { app.slow_down() }
-  if ui.is_pressed(:char('t'), help: "trees") { app.open_trees() }
-  if ui.is_pressed(:char('p')) { app.toggle_pause() }
+  keys.on_ride(edit app)
   match app.game?.phase {
     some(:asking) => give_up_dialog(edit app)
     some(:won_by(winner)) => last_dialog(edit app, winner)
@@ -103,20 +85,8 @@ fn help_dialog(edit app: App, columns: Size, rows: Size) {
     ui.scroll_list("card", card.size, row => ui.styled_text(card[row], wraps: false))
     if ui.is_pressed(:escape, help: "close") or ui.is_pressed(:char('?')) { app.close_help() }
 
-    quit_key()
+    keys.quit()
   })
-}
-
-fn match_keys(edit app: App) {
-  if app.game is none {
-    if ui.is_pressed(:char('m')) { app.start_match() }
-    return
-  }
-
-  if ui.is_pressed(:char('m'), help: "give up") { app.ask_to_give_up() }
-  if ui.is_pressed(:char('1')) { app.set_stake(1) }
-  if ui.is_pressed(:char('2')) { app.set_stake(2) }
-  if ui.is_pressed(:char('3')) { app.set_stake(3) }
 }
 
 fn give_up_dialog(edit app: App) {
@@ -124,7 +94,7 @@ fn give_up_dialog(edit app: App) {
     ui.text("Do you give up? Your sister would win.\ny gives up, and Esc goes on.", align: :center)
     if ui.is_pressed(:char('y'), help: "give up") { app.give_up() }
     if ui.is_pressed(:escape, help: "go on") { app.go_on() }
-    quit_key()
+    keys.quit()
   })
 }
 
@@ -133,37 +103,8 @@ fn last_dialog(edit app: App, winner: Player) {
     if app.game is some(game) { last_card.show(winner, game.score) }
     if ui.is_pressed(:char('m'), help: "play again") { app.start_match() }
     if ui.is_pressed(:escape, help: "free play") { app.leave_match() }
-    quit_key()
+    keys.quit()
   })
-}
-
-table Direction | arrow: Key | letter: Char | capital: Char | columns: Int | rows: Int {
-  left          | :left      | 'h'          | 'H'           | -1           | 0
-  down          | :down      | 'j'          | 'J'           | 0            | 1
-  up            | :up        | 'k'          | 'K'           | 0            | -1
-  right         | :right     | 'l'          | 'L'           | 1            | 0
-}
-
-// How many cells the finger moves with Shift held.
-const stride = 5
-
-fn finger_keys(edit app: App) {
-  for way in Direction.all {
-    if ui.is_pressed(way.arrow) or ui.is_pressed(:char(way.letter)) {
-      app.move_finger(way.columns, way.rows)
-    }
-
-    if ui.is_pressed(way.arrow, mods: :shift) or ui.is_pressed(:char(way.capital)) {
-      for _ in 0..stride { app.move_finger(way.columns, way.rows) }
-    }
-  }
-
-  (wax_hint, soap_hint) = if app.game?.yours.dabs == 0 { ("", "") } else { ("wax", "soap") }
-  if ui.is_pressed(:char('w'), help: wax_hint) { app.press_finger(:wax) }
-  if ui.is_pressed(:char('s'), help: soap_hint) { app.press_finger(:soap) }
-  if ui.is_pressed(:char('e')) { app.press_finger(:bare) }
-  if ui.is_pressed(:escape) { app.lift_finger() }
-  if ui.is_pressed(:char('u')) { app.take_back() }
 }
 
 table title(is_paused: Bool, smearing: Coating?) -> Str {

@@ -1,7 +1,6 @@
 import colors { ColorSupport }
 import ./drop { Mark }
-import ./glass { Spot }
-import ./keyboard { down, escape, left, right, up, with_shift }
+import ./keyboard { down, escape, left, right }
 import ./rides { Ride, called_off }
 
 test "the window starts out beaded, and soon has tracks" {
@@ -9,19 +8,6 @@ test "the window starts out beaded, and soon has tracks" {
   expect ride.screen().count("•") > 40
   ride.wait(10s)
   expect ride.says("\u{2572}")
-}
-
-test "p stops the rain, and starts it again" {
-  var ride = Ride.new()
-  ride.press("p")
-  before = ride.screen()
-  ride.wait(1s)
-  expect ride.screen() == before and before.contains("Paused")
-
-  fallen = ride.app.glass.ledger.fallen
-  ride.press("p")
-  ride.wait(1s)
-  expect ride.app.glass.ledger.fallen > fallen
 }
 
 test "a seed repeats its rain" {
@@ -38,45 +24,6 @@ test "the glass follows the screen's size, and a squeeze loses no drop" {
 
   ride.resize(80, 24)
   expect ride.screen() == before
-}
-
-test "w smears wax wherever the finger goes, until it's pressed again" {
-  var ride = Ride.new()
-  ride.press("w")
-  expect ride.patch_size(:wax) == 11 and ride.says("Smearing wax")
-  ride.press(right)
-  expect ride.patch_size(:wax) == 14 and ride.says("=")
-  ride.press("L")
-  expect ride.patch_size(:wax) == 29
-  ride.press("wjjj")
-  expect ride.patch_size(:wax) == 29
-}
-
-test "soap covers wax, e wipes both, and Esc lifts the finger" {
-  var ride = Ride.new()
-  ride.press("ws")
-  expect ride.patch_size(:wax) == 0 and ride.patch_size(:soap) == 11
-  ride.press("{escape}lllllll")
-  expect ride.patch_size(:soap) == 11 and ride.says("~")
-  ride.press("ehhhhhhh")
-  expect ride.app.glass.coatings.is_empty()
-}
-
-test "each arrow and letter moves the finger one cell, or five with Shift" {
-  (arrow, letter, columns, rows) =
-    each((left, "h", -1, 0), (down, "j", 0, 1), (up, "k", 0, -1), (right, "l", 1, 0))
-  for (keys, cells) in [
-    ("{arrow}", 1),
-    ("{letter}", 1),
-    (with_shift(arrow), 5),
-    (letter.upper_ascii(), 5),
-  ] {
-    var ride = Ride.new(80, 30)
-    start = ride.app.finger
-    ride.press(keys)
-    expect ride.app.finger
-      == Spot { column: start.column + columns * cells, row: start.row + rows * cells }
-  }
 }
 
 test "the title says what the finger is smearing" {
@@ -102,12 +49,6 @@ test "while it's paused, the title still says what the finger is smearing, and n
   expect ride.says("120 km/h ─ Paused (p to go on)")
 }
 
-test "you can smear and bet while it's paused" {
-  var ride = Ride.new()
-  ride.press("pwf")
-  expect ride.patch_size(:wax) == 11 and ride.app.glass.find(:favorite) is not none
-}
-
 test "the sidebar needs 70 columns" {
   columns = each(69, 70)
   var ride = Ride.new(columns, 24)
@@ -121,25 +62,6 @@ test "a short screen has both rows for each runner" {
   expect rows[1].contains("★ Yours #") and rows[2].contains(" pull ")
   expect rows[3].contains("◆ Hers #") and rows[4].contains(" pull ")
   expect rows[6].contains("Water") and not ride.says("Finisher")
-}
-
-test "the finger and its smear stay on the glass" {
-  var ride = Ride.new()
-  ride.press("h".repeat(50) + "k".repeat(50) + "w")
-  expect ride.app.finger == Spot { column: 0, row: 0 } and ride.patch_size(:wax) == 5
-  ride.press("l".repeat(50) + "j".repeat(50))
-  ride.resize(20, 10)
-  expect ride.app.glass.contains(ride.app.finger)
-}
-
-test "+ and - change the speed, from parked to the top speed" {
-  var ride = Ride.new()
-  ride.press("+=")
-  expect ride.says(" 60 km/h")
-  ride.press("+".repeat(20))
-  expect ride.says(" 120 km/h")
-  ride.press("-".repeat(20))
-  expect ride.says(" 0 km/h")
 }
 
 test "the scenery passes at the car's speed" {
@@ -196,12 +118,6 @@ test "when your drop runs alone, hers is not picked, until a bet gives her one" 
   expect ride.her_state() == "off the glass"
 }
 
-test "Tab lifts the finger, so that it doesn't smear the drop that it finds" {
-  var ride = Ride.new()
-  ride.press("s\tl")
-  expect ride.patch_size(:soap) == 11
-}
-
 test "a narrow screen has no sidebar, and still says how the race stands" {
   var ride = Ride.new(60, 20)
   ride.press("f")
@@ -255,15 +171,6 @@ test "a narrow screen still says how to get help, quit and leave the trees" {
   ride.wait_for_finishers(1)
   ride.press("t")
   expect ride.says("t back")
-}
-
-test "q quits from the ride, the help card and the trees" {
-  var ride = Ride.new(40, 10)
-  ride.wait_for_finishers(1)
-  ride.press(each("", "?", "t"))
-  expect not ride.session.has_quit()
-  ride.press("q")
-  expect ride.session.has_quit()
 }
 
 type Extent = Int where 0 <= it <= 90

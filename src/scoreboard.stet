@@ -1,5 +1,4 @@
 // A match's figures: the sweets, the pot, the stake and the dabs.
-import extra/term_ui as ui
 import extra/tui { Run, Style }
 import ./drop { Mark }
 import ./picture
@@ -29,11 +28,5 @@ pub fn sweets(game: Match) -> List<Run> {
 
 pub fn dabs(game: Match) -> List<Run> { pair("Dabs", game.yours.dabs, game.hers.dabs) }
 
-// The rows that `show` takes.
-pub const height = 2
-
 // All the figures together, for where the window is covered.
-pub fn show(game: Match) {
-  ui.styled_text(sweets(game), wraps: false)
-  ui.styled_text(dabs(game), wraps: false)
-}
+pub fn rows(game: Match) -> List<List<Run>> { [sweets(game), dabs(game)] }

@@ -32,7 +32,10 @@ pub fn show(edit app: App) {
 // The rain waits while this is open, so the list of finishers holds still.
 fn tree_screen(edit app: App, at: Size) {
   trees.in_full(app.finishers.kept[at])
-  if app.game is some(game) { scoreboard.show(game) }
+  if app.game is some(game) {
+    for runs in scoreboard.rows(game) { ui.styled_text(runs, wraps: false) }
+  }
+
   keys.on_trees(edit app)
   ui.key_help()
 }
@@ -42,7 +45,7 @@ fn ride_screen(edit app: App) {
     has_sidebar = columns >= min_window_width + sidebar.width
     window(edit app, if has_sidebar { columns - sidebar.width } else { columns })
     if has_sidebar { sidebar.show(app, rows) }
-    if app.is_help_open { help_dialog(edit app, columns, rows + rows_under_window) }
+    if app.is_help_open { help.show(edit app, columns, rows + rows_under_window) }
   }))
 
   ui.label(headline.text(app))
@@ -68,25 +71,6 @@ fn ride_screen(edit app: App) {
 fn whole_text(take runs: List<Run>) {
   width = runs.sum(run => run.text.char_count())
   ui.styled_text(runs, wraps: false, width: :fixed(width))
-}
-
-// The columns that the help card's border, its padding and its scroll bar take from its words.
-const help_margin = 6
-const border_rows = 2
-
-// This is given the screen's size. A match's figures stay in sight while the rest scrolls.
-fn help_dialog(edit app: App, columns: Size, rows: Size) {
-  width = min(help.full_width + help_margin, columns)
-  card = help.rows(app.game is not none, width - help_margin)
-  height = card.size + border_rows + if app.game is none { 0 } else { scoreboard.height }
-  title = if height > rows { "How to play ─ Up and Down scroll" } else { "How to play" }
-  ui.dialog("help", title, width: :fixed(width), height: :fixed(min(height, rows)), () => {
-    if app.game is some(game) { scoreboard.show(game) }
-    ui.scroll_list("card", card.size, row => ui.styled_text(card[row], wraps: false))
-    if ui.is_pressed(:escape, help: "close") or ui.is_pressed(:char('?')) { app.close_help() }
-
-    keys.quit()
-  })
 }
 
 fn give_up_dialog(edit app: App) {

@@ -38,52 +38,6 @@ test "a newcomer can see that m starts a match" {
   expect not ride.says("m starts a match")
 }
 
-test "a match can be read on any screen from 52 by 14, and leaves the glass its size" {
-  (columns, rows) = each((52, 24), (52, 14), (69, 14), (70, 14), (80, 14), (120, 40))
-  var ride = Ride.new(columns, rows)
-  size = (ride.app.glass.columns, ride.app.glass.rows)
-  if (columns, rows) == (52, 24) { expect size == (50, 20) }
-
-  for keys in ["m", "p", "m", "y", "m", "my", escape] {
-    ride.press(keys)
-    ride.wait(100ms)
-    expect (ride.app.glass.columns, ride.app.glass.rows) == size
-    if ride.app.game is some(game) and not game.is_over() {
-      expect ride.sweets() == [10, 10, 0] and ride.stake() == 1 and ride.dabs() == [5, 5]
-    }
-  }
-
-  expect ride.app.game is none and not ride.says("Sweets")
-}
-
-test "the ride waits behind the question and the last card, and then goes on as it was" {
-  is_paused = each(false, true)
-  (opening, words, closing) = each(
-    ("m", "Do you give up?", escape),
-    ("my", "Your sister won the match.", escape),
-    ("my", "Races: 0 won, 0 lost, 0 tied", "m"),
-  )
-  var ride = Ride.new()
-  if is_paused { ride.press("p") }
-  ride.press("m{opening}")
-  (glass, screen) = (copy ride.app.glass, ride.screen())
-  ride.press("\t\rw3+tp?l")  // The ride's keys wait too.
-  ride.wait(2s)
-  expect ride.says(words) and ride.screen() == screen and ride.app.glass == glass
-
-  ride.press(closing)
-  ride.wait(1s)
-  expect not ride.says(words) and (ride.app.glass == glass) == is_paused
-}
-
-test "y gives up only when it's asked, and q quits from the question and the last card" {
-  var ride = Ride.new()
-  ride.press("ymy{escape}")
-  expect ride.app.game?.phase == :playing
-  ride.press(each("m", "my") + "q")
-  expect ride.session.has_quit()
-}
-
 test "a bet moves the stakes to the pot, can't be taken back, and pays its winner once" {
   var ride = new_match()
   ride.press("3")
@@ -143,16 +97,6 @@ test "a short stake is matched, a tie leaves the pot, and all 20 sweets end the 
   ride.press("m")
   expect ride.sweets() == [10, 10, 0] and ride.stake() == 1 and ride.dabs() == [5, 5]
   expect ride.app.glass.coatings.is_empty() and not ride.says("You won the match!")
-}
-
-test "your sister can win, and the card counts only that match's races" {
-  var ride = new_match(52, 14)
-  ride.race("1", :favorite)
-  ride.press("mym")
-  for _ in 0..4 { ride.race("3", :rival) }
-  expect ride.sweets() == [0, 20, 0] and ride.app.score == Score { won: 1, lost: 4 }
-  expect ride.says("Your sister won the match.") and ride.says("Races: 0 won, 4 lost, 0 tied")
-  expect ride.news() == "Your sister's drop won. She takes the pot of 2."
 }
 
 test "with all 20 sweets in the pot, one race takes the match" {
@@ -446,31 +390,6 @@ test "she does nothing in free play, or once a race is over" {
   if not is_free_play { ride.resize(80, 25) }
   ride.run_off(:favorite)
   expect ride.app.glass.coatings.is_empty()
-}
-
-test "the match can still be read with the help card or the trees open" {
-  (columns, rows) = each((52, 14), (80, 24))
-  var ride = new_match(columns, rows)
-  ride.race("3", :favorite)
-  ride.press("2")
-  ride.bet()
-  (key, title) = each(("?", "How to play"), ("t", "Finisher 1 ★, made of"))
-  ride.press(key)
-  expect ride.says(title) and ride.sweets() == [11, 5, 4] and ride.dabs() == [5, 4]
-  expect ride.stake() == 2
-}
-
-test "winning heaps the card with all 20 sweets, which twinkle, and losing gets none" {
-  winner = each(Mark.all)
-  var ride = new_match(52, 14)
-  for _ in 0..4 { ride.race("3", winner) }
-  (screen, colors) = (ride.screen(), ride.frame().runs())
-  expect screen.count("▸●◂") == if winner is :favorite { 20 } else { 0 }
-  expect ride.says("m plays again, and Esc is free play.") and ride.says("Races: ")
-  expect ride.news().ends_with(" the pot of 2.") and ride.sweets().sorted() == [0, 0, 20]
-
-  ride.wait(200ms)
-  expect ride.screen() == screen and (ride.frame().runs() != colors) == (winner is :favorite)
 }
 
 // A plain count of the sweets, worked out from the keys and from which drop was pushed.

@@ -6,12 +6,11 @@ import ./forces { Coating }
 import ./headline
 import ./help
 import ./keys
-import ./last_card
+import ./match_cards
 import ./notice
 import ./picture
 import ./scoreboard
 import ./sidebar
-import ./sweets { Player }
 import ./trees
 import ./weather
 
@@ -51,11 +50,7 @@ fn ride_screen(edit app: App) {
   ui.label(headline.text(app))
 
   keys.on_ride(edit app)
-  match app.game?.phase {
-    some(:asking) => give_up_dialog(edit app)
-    some(:won_by(winner)) => last_dialog(edit app, winner)
-    some(:playing) | none => {}
-  }
+  match_cards.show(edit app)
 
   // The glass has the room that's left. If this wrapped, a dialog's shorter list of keys would move
   // the finish line.
@@ -71,24 +66,6 @@ fn ride_screen(edit app: App) {
 fn whole_text(take runs: List<Run>) {
   width = runs.sum(run => run.text.char_count())
   ui.styled_text(runs, wraps: false, width: :fixed(width))
-}
-
-fn give_up_dialog(edit app: App) {
-  ui.dialog("give up", "Give up?", width: :fixed(44), () => {
-    ui.text("Do you give up? Your sister would win.\ny gives up, and Esc goes on.", align: :center)
-    if ui.is_pressed(:char('y'), help: "give up") { app.give_up() }
-    if ui.is_pressed(:escape, help: "go on") { app.go_on() }
-    keys.quit()
-  })
-}
-
-fn last_dialog(edit app: App, winner: Player) {
-  ui.dialog("match over", last_card.title(winner), width: :fixed(48), () => {
-    if app.game is some(game) { last_card.show(winner, game.score) }
-    if ui.is_pressed(:char('m'), help: "play again") { app.start_match() }
-    if ui.is_pressed(:escape, help: "free play") { app.leave_match() }
-    keys.quit()
-  })
 }
 
 table title(is_paused: Bool, smearing: Coating?) -> Str {

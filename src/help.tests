@@ -1,7 +1,8 @@
 // These tests read the help card as a player would, by the keys and from the screen.
 import ./keyboard { down, escape, page_down, page_up, up }
 import ./race { Score }
-import ./rides { Ride, tick }
+import ./ride_clock { tick }
+import ./rides { Ride }
 
 const hint = "Up and Down scroll"
 

@@ -31,13 +31,6 @@ test "m clears wax and soap that are out of sight too" {
   expect ride.app.glass.coatings.is_empty()
 }
 
-test "a newcomer can see that m starts a match" {
-  var ride = Ride.new(each(32, 52, 80), 14)
-  expect ride.says("m starts a match")
-  ride.press("m")
-  expect not ride.says("m starts a match")
-}
-
 test "a bet moves the stakes to the pot, can't be taken back, and pays its winner once" {
   var ride = new_match()
   ride.press("3")
@@ -474,11 +467,4 @@ test "a match in real rain comes to an end, and its card has the races that were
   score = ride.app.score
   expect ride.says("Races: {score.won} won, {score.lost} lost, {score.tied} tied")
   expect ride.sweets() == if ride.says("You won") { [20, 0, 0] } else { [0, 20, 0] }
-}
-
-test "the words on the window's edge leave its corners, however narrow it is" {
-  var ride = Ride.new(each(20, 30, 52), 8)
-  ride.press(each("", "m"))
-  edge = ride.screen().lines()[5]
-  expect edge.starts_with("╰ ") and edge.ends_with("╯")
 }

@@ -1,5 +1,6 @@
 // These tests read why a key was refused, beside the list of keys.
-import ./rides { Ride, called_off, tick }
+import ./ride_clock { tick }
+import ./rides { Ride, called_off }
 
 const no_trees = "No drop has finished yet."
 const no_stroke = "Nothing to take back."

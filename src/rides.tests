@@ -5,11 +5,9 @@ import ./app { App, lay, put_finger, rain_on }
 import ./drop { Mark }
 import ./forces { Coating }
 import ./glass { Spot }
+import ./ride_clock { tick }
 import ./samples { at }
 import ./view
-import ./weather
-
-pub const tick = 1s / weather.ticks_per_second
 
 // The line under the window once a resize has called off a bet in free play.
 pub const called_off = "Resized, so the bet is off. Tab finds another."

@@ -1,20 +1,17 @@
-// What the screen shows, and what each key does.
+// The layout of the two screens: the ride, and the trees.
 import extra/term_ui as ui
 import extra/tui { Run }
 import ./app { App }
-import ./forces { Coating }
 import ./headline
 import ./help
 import ./keys
 import ./match_cards
 import ./notice
-import ./picture
+import ./ride_clock
 import ./scoreboard
 import ./sidebar
 import ./trees
-import ./weather
-
-const tick = 1s / weather.ticks_per_second
+import ./window
 
 // A narrower window than this takes the sidebar's room.
 const min_window_width = 42
@@ -42,7 +39,7 @@ fn tree_screen(edit app: App, at: Size) {
 fn ride_screen(edit app: App) {
   ui.with_size((columns, rows) => ui.row(height: :fill, () => {
     has_sidebar = columns >= min_window_width + sidebar.width
-    window(edit app, if has_sidebar { columns - sidebar.width } else { columns })
+    window_panel(edit app, if has_sidebar { columns - sidebar.width } else { columns })
     if has_sidebar { sidebar.show(app, rows) }
     if app.is_help_open { help.show(edit app, columns, rows + rows_under_window) }
   }))
@@ -62,64 +59,18 @@ fn ride_screen(edit app: App) {
   })
 }
 
+// Only the layout knows how much room the glass has, and the clock needs that too.
+fn window_panel(edit app: App, width: Int) {
+  ui.panel(window.title(app, width), width: :fill, height: :fill, () => {
+    ui.with_size((columns, rows) => {
+      ride_clock.run(edit app, columns, rows)
+      window.show(app, columns, rows)
+    })
+  })
+}
+
 // Text that keeps its full width, however little that leaves for the rest of its row.
 fn whole_text(take runs: List<Run>) {
   width = runs.sum(run => run.text.char_count())
   ui.styled_text(runs, wraps: false, width: :fixed(width))
-}
-
-table title(is_paused: Bool, smearing: Coating?) -> Str {
-  false | none        => "Raindrops on the back window"
-  false | some(:wax)  => "Smearing wax (w to stop)"
-  false | some(:soap) => "Smearing soap (s to stop)"
-  false | some(:bare) => "Wiping (e to stop)"
-  true  | none        => "Paused (p to go on)"
-  true  | some(:wax)  => "Paused (p), smearing wax (w to stop)"
-  true  | some(:soap) => "Paused (p), smearing soap (s to stop)"
-  true  | some(:bare) => "Paused (p), wiping (e to stop)"
-}
-
-// A panel's corners, and the spaces around its title.
-const title_margin = 4
-
-// The speed makes way if it would cut off a title that has two keys to name.
-fn heading(app: App, width: Int) -> Text {
-  words = title(app.is_paused, app.smearing)
-  with_speed = "{app.speed} km/h ─ {words}"
-  is_too_long = with_speed.char_count() + title_margin > width
-  if is_too_long and app.is_paused and app.smearing is not none { words } else { with_speed }
-}
-
-// A huge screen runs in slow motion. If ticks came faster than they're drawn, keys would be kept
-// waiting.
-fn beat(cell_count: Int) -> Duration { max(tick, 2us * cell_count) }
-
-fn window(edit app: App, width: Int) {
-  ui.panel(heading(app, width), width: :fill, height: :fill, () => ui.with_size((columns, rows) => {
-    // While a resize is being laid out, this runs with sizes that are never shown. Fitting the
-    // glass to one of those would call off a bet, so it waits for a tick.
-    if ui.every("tick", beat(columns * rows)) {
-      app.fit(columns, rows)
-      app.tick()
-    }
-
-    ui.canvas((edit frame) => picture.draw(edit frame, app))
-    if rows > 0 { bottom_edge(app, columns) }
-  }))
-}
-
-// These words lie on the window's frame, so that they take no room from the glass.
-fn bottom_edge(app: App, columns: Size) {
-  words: List<Run> = if app.game is some(game) {
-    scoreboard.sweets(game)
-  } else {
-    [Run { text: "m starts a match for sweets" }]
-  }
-
-  space = Run { text: " " }
-  ui.overlay(
-    :below,
-    width: :at_most(columns),
-    () => ui.styled_text([space] + words + [space], wraps: false),
-  )
 }

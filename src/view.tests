@@ -1,14 +1,7 @@
-import colors { ColorSupport }
 import ./drop { Mark }
 import ./keyboard { down, escape, left, right }
+import ./ride_clock { tick }
 import ./rides { Ride, called_off }
-
-test "the window starts out beaded, and soon has tracks" {
-  var ride = Ride.new()
-  expect ride.screen().count("•") > 40
-  ride.wait(10s)
-  expect ride.says("\u{2572}")
-}
 
 test "a seed repeats its rain" {
   var first = Ride.new(seed: 7), again = Ride.new(seed: 7), other = Ride.new(seed: 8)
@@ -24,29 +17,6 @@ test "the glass follows the screen's size, and a squeeze loses no drop" {
 
   ride.resize(80, 24)
   expect ride.screen() == before
-}
-
-test "the title says what the finger is smearing" {
-  var ride = Ride.new()
-  for (key, words) in [("w", "Smearing wax"), ("s", "Smearing soap"), ("e", "Wiping")] {
-    ride.press(key)
-    expect ride.says("{words} ({key} to stop)")
-  }
-}
-
-test "while it's paused, the title still says what the finger is smearing, and names both keys" {
-  columns = each(41, 69, 70, 79, 80, 120)
-  var ride = Ride.new(columns, 24)
-  ride.press("p" + "+".repeat(8))
-  for (key, words) in [("w", "smearing wax"), ("s", "smearing soap"), ("e", "wiping")] {
-    ride.press(key)
-    top = ride.screen().lines()[0]
-    expect top.contains("Paused (p), {words} ({key} to stop)")
-    if columns >= 80 { expect top.contains("120 km/h") }
-  }
-
-  ride.press("e")
-  expect ride.says("120 km/h ─ Paused (p to go on)")
 }
 
 test "the sidebar needs 70 columns" {
@@ -214,33 +184,6 @@ test "only the screen's size sets the finish line, whichever key is pressed" {
   }
 }
 
-test "a terminal with few colors gets black behind the glass" {
-  var ride = Ride.new()
-  (palette, has_backdrop) = each(
-    (ColorSupport.true_color, true),
-    (ColorSupport.ansi256, true),
-    (ColorSupport.ansi16, false),
-    (ColorSupport.no_color, false),
-  )
-  ride.app.palette = palette
-  runs = ride.frame().runs()[5]
-  expect runs.any(run => run.style.background is :rgb(_, _, _)) == has_backdrop
-}
-
-test "only a huge screen slows the rain down" {
-  expect beat(0) == tick and beat(300 * 80) == tick and beat(1000 * 300) == 600ms
-}
-
-test "the rain's beat follows the size of the glass" {
-  set_time_limit(120s)
-  (columns, rows, period) = each((80, 24, tick), (330, 104, 60ms))
-  var ride = Ride { app: App.new(1), session: ui.Session.new((columns, rows)) }
-  _ = ride.frame()
-  ride.session.advance(period)
-  _ = ride.frame()
-  expect ride.session.next_timeout() == period
-}
-
 test "hiding your sister's drop calls the bet off, and yours still gets its starred tree" {
   var ride = Ride.new(120, 30, seed: 4)
   ride.press("p\t\t\t\t\t\r")
@@ -305,14 +248,4 @@ test "a resize behind the help card or the trees calls the bet off too" {
   ride.press(escape)
   ride.wait(tick)
   expect ride.news() == called_off
-}
-
-test "a tick that's due with a resize doesn't see a half-finished layout" {
-  var ride = Ride.new()
-  ride.press("\t\r")
-  for columns in [52, 80] {
-    ride.session.resize((columns, 24))
-    ride.wait(2 * tick)
-    expect ride.news().starts_with("First off the glass wins.")
-  }
 }

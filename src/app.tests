@@ -1,6 +1,4 @@
-import extra/tui { Color, Frame }
 import ./drop { Drop, Mark, Volume }
-import ./picture
 import ./samples { at, glass_with }
 
 // An App whose glass has this size, and its first beads.
@@ -11,8 +9,8 @@ pub fn beaded_app(columns: Size, rows: Size, seed: u32 = 1) -> App {
 }
 
 // An App whose glass has only these drops, with no head start.
-pub fn app_with(speed: Speed, raindrops: [(Int, Int, Volume)]) -> App {
-  App { ..App.new(1), speed, glass: glass_with(raindrops, 40, 8) }
+pub fn app_with(speed: Speed, raindrops: [(Int, Int, Volume)], seed: u32 = 1) -> App {
+  App { ..App.new(seed), speed, glass: glass_with(raindrops, 40, 8) }
 }
 
 // Leaves only these drops on the glass, and the wax and soap.
@@ -153,37 +151,11 @@ test "the path is where your favorite has been since the last bet" {
   expect app.glass.path.keys() == [app.glass.find(:favorite) else panic("no bet")]
 }
 
-fn ink_at(app: App, spot: Spot) -> Color {
-  var frame = Frame.new((app.glass.columns, app.glass.rows))
-  picture.draw(edit frame, app)
-  inks = frame.runs()[spot.row].flat_map(run => run.text.char_list().map(_ => run.style.color))
-  inks[spot.column]
-}
-
-fn is_gold(color: Color) -> Bool {
-  color is :rgb(red, green, blue)
-    and red >= green
-    and 5 * Int(green) > 4 * Int(red)
-    and Int(green) > Int(blue) + 30
-}
-
-test "a track is gold from where you picked the drop, even if it slides at once" {
-  is_picked = each(true, false)
-  var app = app_with(0, [(20, 0, 4000)])
-  app.finger = at(20, 0)
-  if is_picked { app.bet() }
-  app.move_finger(10, 0)
-  app.tick()
-  expect app.glass.films.keys() == [at(20, 0)]
-  expect is_gold(ink_at(app, at(20, 0))) == is_picked
-}
-
 type Shift = Int where -2 <= it <= 2
 
 test "every trail that your drop leaves is on its path" (seed: u32, shift: Shift, extra: u8) {
   // The lower drop can only slide away from yours. If they merge, it's before that one moves.
-  var app = app_with(0, [(20, 0, 3900 + extra), (20 + shift, 2, 4000)])
-  app.rng = random.new(seed)
+  var app = app_with(0, [(20, 0, 3900 + extra), (20 + shift, 2, 4000)], seed)
   app.finger = at(20, 0)
   app.bet()
   app.tick()
@@ -191,15 +163,6 @@ test "every trail that your drop leaves is on its path" (seed: u32, shift: Shift
   for spot, _ in app.glass.films {
     expect app.glass.path.has(spot) == (spot.row == 0 or has_merged)
   }
-}
-
-test "a drop that swallows yours and slides on in the same tick leaves a gold trail" {
-  var app = app_with(0, [(20, 0, 3900), (20, 2, 4000)])
-  app.rng = random.new(8302454)
-  app.finger = at(20, 0)
-  app.bet()
-  app.tick()
-  expect app.glass.find(:favorite)?.row == 3 and is_gold(ink_at(app, at(20, 2)))
 }
 
 test "Tab skips a drop that the wind is already moving" {

@@ -103,3 +103,15 @@ test "q quits from the ride, the help card and the trees" {
   ride.press("q")
   expect ride.session.has_quit()
 }
+
+test "the scenery passes at the car's speed" {
+  var ride = Ride.new()
+  ride.press("----")
+  start = ride.app.meters_driven
+  ride.wait(1s)
+  expect ride.app.meters_driven == start
+
+  ride.press("+".repeat(9))
+  ride.wait(1s)
+  expect (ride.app.meters_driven - start - 25.0).abs() < 0.001
+}

@@ -1,6 +1,7 @@
 import extra/tui { Color }
-import ./app { beaded_app }
+import ./app { app_with, beaded_app, put_finger }
 import ./forces
+import ./samples { at }
 
 const night = rgb(0, 0, 0)
 
@@ -212,4 +213,35 @@ test "with full color, wax and lights only tint the night" {
   expect cell_at(app, spot, lighting).paper.color() == :rgb(0, 0, 0)
   app.press_finger(:wax)
   expect cell_at(app, spot, lighting).paper.color() == :rgb(47, 37, 14)
+}
+
+fn ink_at(app: App, spot: Spot) -> Color {
+  inks = drawn(app).runs()[spot.row].flat_map(run => run.text.char_list().map(_ => run.style.color))
+  inks[spot.column]
+}
+
+fn is_gold(color: Color) -> Bool {
+  color is :rgb(red, green, blue)
+    and red >= green
+    and 5 * Int(green) > 4 * Int(red)
+    and Int(green) > Int(blue) + 30
+}
+
+test "a track is gold from where you picked the drop, even if it slides at once" {
+  is_picked = each(true, false)
+  var app = app_with(0, [(20, 0, 4000)])
+  put_finger(edit app, at(20, 0))
+  if is_picked { app.bet() }
+  app.move_finger(10, 0)
+  app.tick()
+  expect app.glass.films.keys() == [at(20, 0)]
+  expect is_gold(ink_at(app, at(20, 0))) == is_picked
+}
+
+test "a drop that swallows yours and slides on in the same tick leaves a gold trail" {
+  var app = app_with(0, [(20, 0, 3900), (20, 2, 4000)], seed: 8302454)
+  put_finger(edit app, at(20, 0))
+  app.bet()
+  app.tick()
+  expect app.glass.find(:favorite)?.row == 3 and is_gold(ink_at(app, at(20, 2)))
 }

@@ -1,5 +1,6 @@
 // These tests read the sidebar as a player would, from its text.
 import ./app { beaded_app }
+import ./rides { Ride }
 
 // The sidebar's rows, without their borders and padding.
 pub fn rows_of(app: App, height: Size = 24) -> List<Text> {
@@ -126,4 +127,37 @@ test "when rows are short, the runners get them first, then Water, then Finisher
     expect rows.filter(row => water.has(row)) == water.first_items(max(height - 8, 0))
     expect rows.any(row => row.contains("Finisher")) == (height >= 16)
   }
+}
+
+test "a short screen has both rows for each runner" {
+  var ride = Ride.new(80, 14)
+  ride.press("\t\r")
+  rows = ride.screen().lines()
+  expect rows[1].contains("★ Yours #") and rows[2].contains(" pull ")
+  expect rows[3].contains("◆ Hers #") and rows[4].contains(" pull ")
+  expect rows[6].contains("Water") and not ride.says("Finisher")
+}
+
+// What the sidebar says under `Hers`.
+fn Ride.her_state(edit self) -> Text {
+  row = @screen().lines()[4].cut_text("││").1 else panic("no sidebar")
+  row.trim_suffix("│").trim()
+}
+
+test "when your drop runs alone, hers is not picked, until a bet gives her one" {
+  var ride = Ride.new()
+  ride.press("p")
+  ride.resize(4, 5)
+  expect ride.app.glass.drops.count((spot, _) => ride.app.glass.contains(spot)) == 1
+  ride.press("\r")
+  ride.resize(80, 24)
+  expect ride.says("★ Yours #") and ride.her_state() == "not picked"
+
+  ride.press("p")
+  ride.wait_for_finish(:favorite)
+  expect ride.says("off the glass") and ride.her_state() == "not picked"
+
+  ride.press("\t\r")
+  ride.wait_for_finish(:rival)
+  expect ride.her_state() == "off the glass"
 }

@@ -1,4 +1,5 @@
 // Drop 2 was picked, swallowed 3 and 4, and was swallowed by 1.
+import ./keyboard { down, escape, left, right }
 import ./rides { Ride }
 
 fn sample() -> Finisher {
@@ -57,4 +58,45 @@ test "in a match, h and l go through the finishers, and the ride's keys wait beh
   expect ride.says("40 km/h ─ Paused (p to go on)")
   expect ride.app.finger == before.finger and ride.app.glass == before.glass
   expect ride.sweets() == [10, 10, 0] and ride.dabs() == [5, 5] and ride.stake() == 1
+}
+
+test "t shows the favorite's whole tree, with a star on the bead that was picked" {
+  var ride = Ride.new()
+  ride.press("\t\r")
+  picked = ride.app.race?.picked else panic("no bet")
+  ride.wait_for_finish(:favorite)
+  ride.wait(3s)
+  finisher = ride.app.finishers.kept[ride.app.finishers.last_favorite() else panic("not kept")]
+  expect ride.says("Finisher {finisher.place} ★")
+
+  ride.press("t")
+  ride.resize(120, 400)
+  screen = ride.screen()
+  expect screen.count("#") == finisher.drop.raindrop_count() and screen.contains("★ #{picked} ")
+  expect screen.contains("#{finisher.drop.number} {finisher.drop.volume} µl = ")
+}
+
+test "the arrows go through the finishers and scroll a tree, while the rain waits" {
+  var ride = Ride.new()
+  ride.press("t")
+  expect ride.app.open_tree is none and ride.says("None yet")
+
+  ride.wait(10s)
+  last = ride.app.finishers.kept.size
+  fallen = ride.app.glass.ledger.fallen
+  ride.press("t{right}")
+  ride.wait(1s)
+  expect ride.says("Finisher {last},") and ride.app.glass.ledger.fallen == fallen
+  ride.press(left.repeat(last + 1))
+  ride.resize(80, 8)  // This is too short for the tree.
+  top = ride.screen()
+  expect top.contains("Finisher 1,")
+  ride.press(down)
+  expect ride.screen() != top
+  ride.press(right)
+  expect ride.says("Finisher 2,")
+
+  ride.press(escape)
+  ride.wait(1s)
+  expect ride.app.glass.ledger.fallen > fallen
 }

@@ -1,5 +1,5 @@
 import ./drop { Mark }
-import ./keyboard { down, escape, left, right }
+import ./keyboard { escape }
 import ./ride_clock { tick }
 import ./rides { Ride, called_off }
 
@@ -25,27 +25,6 @@ test "the sidebar needs 70 columns" {
   expect ride.says("Water") == (columns == 70)
 }
 
-test "a short screen has both rows for each runner" {
-  var ride = Ride.new(80, 14)
-  ride.press("\t\r")
-  rows = ride.screen().lines()
-  expect rows[1].contains("★ Yours #") and rows[2].contains(" pull ")
-  expect rows[3].contains("◆ Hers #") and rows[4].contains(" pull ")
-  expect rows[6].contains("Water") and not ride.says("Finisher")
-}
-
-test "the scenery passes at the car's speed" {
-  var ride = Ride.new()
-  ride.press("----")
-  start = ride.app.meters_driven
-  ride.wait(1s)
-  expect ride.app.meters_driven == start
-
-  ride.press("+".repeat(9))
-  ride.wait(1s)
-  expect (ride.app.meters_driven - start - 25.0).abs() < 0.001
-}
-
 test "Tab and Enter bet on a drop, whose star is in sight until it finishes" {
   var ride = Ride.new(seed: each(1, 2, 3))
   ride.press("\t\r")
@@ -64,75 +43,10 @@ test "Tab and Enter bet on a drop, whose star is in sight until it finishes" {
   expect ride.says("off the glass")
 }
 
-// What the sidebar says under `Hers`.
-fn Ride.her_state(edit self) -> Text {
-  row = @screen().lines()[4].cut_text("││").1 else panic("no sidebar")
-  row.trim_suffix("│").trim()
-}
-
-test "when your drop runs alone, hers is not picked, until a bet gives her one" {
-  var ride = Ride.new()
-  ride.press("p")
-  ride.resize(4, 5)
-  expect ride.app.glass.drops.count((spot, _) => ride.app.glass.contains(spot)) == 1
-  ride.press("\r")
-  ride.resize(80, 24)
-  expect ride.says("★ Yours #") and ride.her_state() == "not picked"
-
-  ride.press("p")
-  ride.wait_for_finish(:favorite)
-  expect ride.says("off the glass") and ride.her_state() == "not picked"
-
-  ride.press("\t\r")
-  ride.wait_for_finish(:rival)
-  expect ride.her_state() == "off the glass"
-}
-
 test "a narrow screen has no sidebar, and still says how the race stands" {
   var ride = Ride.new(60, 20)
   ride.press("f")
   expect ride.app.glass.columns == 58 and ride.says("First off the glass wins")
-}
-
-test "t shows the favorite's whole tree, with a star on the bead that was picked" {
-  var ride = Ride.new()
-  ride.press("\t\r")
-  picked = ride.app.race?.picked else panic("no bet")
-  ride.wait_for_finish(:favorite)
-  ride.wait(3s)
-  finisher = ride.app.finishers.kept[ride.app.finishers.last_favorite() else panic("not kept")]
-  expect ride.says("Finisher {finisher.place} ★")
-
-  ride.press("t")
-  ride.resize(120, 400)
-  screen = ride.screen()
-  expect screen.count("#") == finisher.drop.raindrop_count() and screen.contains("★ #{picked} ")
-  expect screen.contains("#{finisher.drop.number} {finisher.drop.volume} µl = ")
-}
-
-test "the arrows go through the finishers and scroll a tree, while the rain waits" {
-  var ride = Ride.new()
-  ride.press("t")
-  expect ride.app.open_tree is none and ride.says("None yet")
-
-  ride.wait(10s)
-  last = ride.app.finishers.kept.size
-  fallen = ride.app.glass.ledger.fallen
-  ride.press("t{right}")
-  ride.wait(1s)
-  expect ride.says("Finisher {last},") and ride.app.glass.ledger.fallen == fallen
-  ride.press(left.repeat(last + 1))
-  ride.resize(80, 8)  // This is too short for the tree.
-  top = ride.screen()
-  expect top.contains("Finisher 1,")
-  ride.press(down)
-  expect ride.screen() != top
-  ride.press(right)
-  expect ride.says("Finisher 2,")
-
-  ride.press(escape)
-  ride.wait(1s)
-  expect ride.app.glass.ledger.fallen > fallen
 }
 
 test "a narrow screen still says how to get help, quit and leave the trees" {

@@ -1,5 +1,5 @@
 // The state of the ride, and what the player can do to it. This knows nothing about the screen.
-part matches
+part app_matches
 
 import colors { ColorSupport }
 import random { Rng }
@@ -7,9 +7,9 @@ import ./fingertip { Changes }
 import ./finishers { Finishers }
 import ./forces { Coating, Speed }
 import ./glass { Glass, Spot, marked, marks_in_sight }
+import ./matches { Hand, Match, Stake, has_lead }
 import ./race { NoDrop, Outcome, Race, Score }
 import ./strokes { Strokes, has_ended, is_added, is_taken_back }
-import ./sweets { Hand, Match, Stake, has_lead }
 import ./weather
 
 const speed_step = 10
@@ -27,7 +27,7 @@ pub type App {
   pub readonly strokes: Strokes = Strokes.new(),
   pub readonly race: Race? = none,
   pub readonly score: Score = Score {},
-  // The match, until its last card is closed, or none in free play.
+  // The match, until its last card is closed, or none in free play. (`match` is a keyword.)
   pub readonly game: Match? = none,
   pub readonly finishers: Finishers = Finishers.new(),
   // The position in `finishers.kept` of the tree that fills the screen, if one does.

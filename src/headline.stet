@@ -1,7 +1,7 @@
 // The line under the window. It says how the bet stands, even when there's no room for the sidebar.
 import ./app { App }
+import ./matches { Match }
 import ./race { Outcome }
-import ./sweets { Match }
 
 pub fn text(app: App) -> Text {
   if app.has_bet_on() { return during_race(app) }

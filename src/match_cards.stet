@@ -4,8 +4,8 @@ import extra/term_ui as ui
 import extra/tui { Color, Run, Style }
 import ./app { App }
 import ./keys
+import ./matches { Player }
 import ./race { Score }
-import ./sweets { Player }
 
 pub fn show(edit app: App) {
   match app.game?.phase {
@@ -66,7 +66,7 @@ fn celebration() {
 }
 
 fn row_of_sweets(shift: Int) {
-  row = List.filled_by(sweets.all_sweets / 2, place => {
+  row = List.filled_by(matches.all_sweets / 2, place => {
     color = wrappers[(place + shift).floor_mod(wrappers.size)]
     Run { text: if place == 0 { "▸●◂" } else { " ▸●◂" }, style: Style { color, bold: true } }
   })

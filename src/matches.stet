@@ -1,149 +1,143 @@
-// What the player can do in a match. The glass, the finger and the race are those of free play.
-part of app
+// A match against your sister: the sweets and dabs that you each hold, and who has won.
+import ./fingertip { Changes }
+import ./forces { Coating }
+import ./glass { Glass, Spot }
+import ./race { Outcome, Score }
+import ./weather
 
-spec fn is_held_up(game: Match?) -> Bool { game?.phase is some(:asking) | some(:won_by(_)) }
+const sweets_each = 10
+pub const all_sweets = 2 * sweets_each
+const dabs_each = 5
 
-// The outcome that a bet has just reached, if it has.
-spec fn decided(before: Race?, after: Race?) -> Outcome? {
-  if is_on(before) { after?.outcome } else { none }
+// Your sister cheats once your drop is this many rows below hers.
+const worrying_lead = 2
+
+// How long it takes to read that she has.
+const ticks_to_read = 3 * weather.ticks_per_second
+
+pub type Player = you | sister
+
+pub data Hand { sweets: Int = sweets_each, dabs: Int = dabs_each }
+
+// Coats a patch, and pays for it if that changed any cell.
+fn Hand.dab(edit self, edit glass: Glass, center: Spot, coating: Coating) -> Changes {
+  if @dabs == 0 { return Map() }
+
+  changes = fingertip.press(edit glass, center, coating)
+  if not changes.is_empty() { @dabs -= 1 }
+  changes
 }
 
-// A winner takes the whole pot. Otherwise it doesn't shrink, and neither of you gains on the other.
-spec fn pays_only(outcome: Outcome?, before: Match, after: Match) -> Bool {
-  your_gain = after.yours.sweets - before.yours.sweets
-  her_gain = after.hers.sweets - before.hers.sweets
+pub type Stake = Int where 1 <= it <= 3
+
+// While it's `:asking`, the screen asks whether you give up.
+pub type Phase = playing | asking | won_by(Player)
+
+// `match` is a keyword, so a field or a variable that holds one of these is always called `game`.
+pub type Match {
+  pub readonly yours: Hand = Hand {},
+  pub readonly hers: Hand = Hand {},
+  pub readonly pot: Int = 0,
+  pub readonly stake: Stake = 1,
+  // Until there's been one, the race on the glass is from before the match.
+  pub readonly has_had_bet: Bool = false,
+  // The pot that the latest winner took.
+  pub readonly prize: Int = 0,
+  // Just this match's races.
+  pub readonly score: Score = Score {},
+  pub readonly phase: Phase = :playing,
+  // Whether your sister has had her one try at cheating in this race.
+  pub readonly has_tried: Bool = false,
+  // For how many more ticks of this race her dab is news.
+  pub readonly news_ticks: Size = 0,
+}
+  // **No sweet appears or vanishes, and nobody owes any.**
+  claim @yours.sweets + @hers.sweets + @pot == 20
+  claim @yours.sweets >= 0 and @hers.sweets >= 0 and @pot >= 0
+
+  // **Neither of you gets more than five dabs.**
+  claim 0 <= @yours.dabs <= 5 and 0 <= @hers.dabs <= 5
+  claim every method {
+    @yours.dabs <= old @yours.dabs and @hers.dabs <= old @hers.dabs
+  }
+
+  // **Whoever holds all the sweets has won,** and only giving up ends a match any sooner.
+  claim (@phase == :won_by(:you)) == (@yours.sweets == 20)
+  claim if @hers.sweets == 20 { @phase == :won_by(:sister) }
+  claim every method except [give_up] {
+    if @phase == :won_by(:sister) { @hers.sweets == 20 or old @phase == :won_by(:sister) }
+  }
+
+pub spec fn has_lead(glass: Glass) -> Bool {
+  every yours, favorite in glass.drops {
+    every hers, rival in glass.drops {
+      if favorite.has(:favorite) and rival.has(:rival) { yours.row >= hers.row + 2 }
+    }
+  }
+}
+
+pub fn Match.new() -> Match { Match {} }
+
+pub fn Match.is_over(self) -> Bool { @phase is :won_by(_) }
+
+// Giving up is the only way for your sister to win without holding all the sweets.
+pub fn Match.is_given_up(self) -> Bool { @phase == :won_by(:sister) and @hers.sweets < all_sweets }
+
+pub fn Match.set_stake(edit self, stake: Stake) { @stake = stake }
+
+pub fn Match.put_in_stakes(edit self) {
+  amount = min(@stake, min(@yours.sweets, @hers.sweets))
+  @yours.sweets -= amount
+  @hers.sweets -= amount
+  @pot += 2 * amount
+  (@has_had_bet, @has_tried, @news_ticks) = (true, false, 0)
+}
+
+// A race's winner takes the pot. If there's none, it stays for the next race.
+pub fn Match.settle(edit self, outcome: Outcome) {
+  @score.add(outcome)
   match outcome {
-    some(:won) => your_gain == before.pot and her_gain == 0 and after.pot == 0
-    some(:lost) => her_gain == before.pot and your_gain == 0 and after.pot == 0
-    some(_) => your_gain == 0 and her_gain == 0 and after.pot == before.pot
-    none => your_gain == her_gain and your_gain <= 0 and after.pot >= before.pot
+    :won => @pay(:you)
+    :lost => @pay(:sister)
+    :tied | :called_off | :abandoned => {}
   }
 }
 
-spec fn has_staked(before: Match, after: Match) -> Bool {
-  amount = min(before.stake, min(before.yours.sweets, before.hers.sweets))
-  after.yours.sweets == before.yours.sweets - amount
-    and after.hers.sweets == before.hers.sweets - amount
-    and after.hers.dabs == before.hers.dabs
-    and not after.has_tried
+fn Match.pay(edit self, winner: Player) {
+  edit hand = if winner is :you { @yours } else { @hers }
+  @prize = replace(edit @pot, 0)
+  hand.sweets += @prize
+  if hand.sweets == all_sweets { @phase = :won_by(winner) }
 }
 
-// Either no dab is used and no coating changes, or one of you pays one dab for one patch that did
-// change: yours under your finger, and hers of wax on her drop.
-spec fn pays_for_dabs(before: Match, after: Match, was: Glass, glass: Glass, finger: Spot) -> Bool {
-  match (before.yours.dabs - after.yours.dabs, before.hers.dabs - after.hers.dabs) {
-    (0, 0) => identical(glass.coatings, was.coatings)
-    (1, 0) => fingertip.differs(was, glass)
-      and any coating: Coating { fingertip.is_pressed(was, glass, finger, coating) }
-    (0, 1) => fingertip.differs(was, glass) and every spot, drop in glass.drops {
-      if drop.has(:rival) { fingertip.is_pressed(was, glass, spot, :wax) }
-    }
-    else => false
-  }
+pub fn Match.dab(edit self, edit glass: Glass, finger: Spot, coating: Coating) -> Changes {
+  @yours.dab(edit glass, finger, coating)
 }
 
-spec fn is_hers_waxed(glass: Glass) -> Bool {
-  every hers, drop in glass.drops {
-    if drop.has(:rival) {
-      every spot: Spot {
-        if fingertip.covers(hers, spot) and glass.contains(spot) { glass.coating_at(spot) is :wax }
-      }
-    }
-  }
+// Your sister looks at the race after each tick that leaves it undecided.
+pub fn Match.watch(edit self, edit glass: Glass) {
+  claim @has_tried == (old @has_tried or has_lead(glass))
+
+  if @news_ticks > 0 { @news_ticks -= 1 }
+  if @has_tried { return }
+
+  yours = glass.find(:favorite) else panic("an undecided race has your drop")
+  hers = glass.find(:rival) else panic("a match's race has her drop")
+  if yours.row - hers.row < worrying_lead { return }
+
+  @has_tried = true
+  if not @hers.dab(edit glass, hers, :wax).is_empty() { @news_ticks = ticks_to_read }
 }
 
-// Whether a match's question or its last card is up.
-fn App.is_match_waiting(self) -> Bool { @game is some(game) and game.phase is not :playing }
-
-// A match that isn't over can't be replaced, or it would be a way out of losing.
-pub fn App.start_match(edit self) {
-  // **A match starts even, on clean glass, with no bet on, and moves no water.**
-  claim if old @game is none or (old @game)?.phase is some(:won_by(_)) {
-    @game is some(game)
-      and game.yours == Hand { sweets: 10, dabs: 5 }
-      and game.hers == Hand { sweets: 10, dabs: 5 }
-      and game.stake == 1
-      and game.score == Score {}
-      and game.phase is :playing
-      and not is_on(@race)
-      and every spot: Spot { @glass.coating_at(spot) is :bare }
-  }
-
-  // **Its cleaning is one stroke,** which comes after any that the finger was making.
-  claim any lifted: Strokes, cleaning: Changes {
-    has_ended(old @strokes, lifted)
-      and fingertip.records(cleaning, old @glass, @glass)
-      and is_added(lifted.finished, cleaning, @strokes.finished)
-  }
-
-  claim identical(@glass.drops, old @glass.drops) and identical(@glass.films, old @glass.films)
-  claim @score == old @score
-
-  if @game is some(game) and not game.is_over() { return }
-
-  if edit @race is some(current) { current.abandon() }
-  @lift_finger()
-  @strokes.extend(wipe_clean(edit @glass))
-  @strokes.finish()
-  @game = Match.new()
+pub fn Match.ask(edit self) {
+  if @phase is :playing { @phase = :asking }
 }
 
-// Takes off all the wax and soap, even what's out of sight.
-fn wipe_clean(edit glass: Glass) -> Changes {
-  claim every spot: Spot { glass.coating_at(spot) is :bare }
-  claim fingertip.records(result, old glass, glass)
-
-  had = copy glass.coatings
-  coated = had.keys()
-  for done, spot in coated {
-    invariant every place: Spot {
-      glass.coating_at(place) is :bare or coated[done..].has(place)
-    }
-
-    glass.smear(spot, :bare)
-  }
-
-  had
+pub fn Match.go_on(edit self) {
+  if @phase is :asking { @phase = :playing }
 }
 
-pub fn App.set_stake(edit self, stake: Stake) {
-  if edit @game is some(game) { game.set_stake(stake) }
-}
-
-fn App.dab(edit self, coating: Coating) {
-  // If you have a dab, it does coat the patch under your finger.
-  claim if old @game is some(game) and game.yours.dabs > 0 {
-    fingertip.is_pressed(old @glass, @glass, @finger, coating)
-  }
-
-  edit game = @game else return
-  if game.yours.dabs == 0 {
-    @refusal = :no_dabs
-    return
-  }
-
-  @strokes.extend(game.dab(edit @glass, @finger, coating))
-  @strokes.finish()
-}
-
-pub fn App.ask_to_give_up(edit self) {
-  if edit @game is some(game) { game.ask() }
-}
-
-pub fn App.go_on(edit self) {
-  if edit @game is some(game) { game.go_on() }
-}
-
-pub fn App.give_up(edit self) {
-  // **Giving up loses the match, and scores nothing.**
-  claim if (old @game)?.phase == :asking { @game?.phase == :won_by(:sister) }
-  claim @score == old @score and @game?.score == (old @game)?.score
-
-  edit game = @game else return
-  game.give_up()
-  if game.is_over() and edit @race is some(current) { current.abandon() }
-}
-
-pub fn App.leave_match(edit self) {
-  if @game is some(game) and game.is_over() { @game = none }
+// Nobody takes the pot, since no race has won it.
+pub fn Match.give_up(edit self) {
+  if @phase is :asking { @phase = :won_by(:sister) }
 }

@@ -1,8 +1,8 @@
 // A match's figures: the sweets, the pot, the stake and the dabs.
 import extra/tui { Run, Style }
 import ./drop { Mark }
+import ./matches { Match }
 import ./picture
-import ./sweets { Match }
 
 fn figure(amount: Int) -> Run { Run { text: "{amount}", style: Style { bold: true } } }
 

@@ -356,7 +356,8 @@ pub fn App.take_back(edit self) {
     identical(@glass, old @glass) and identical(@strokes, old @strokes) and @refusal == :no_stroke
   }
 
-  // The strokes before it are next, back to the oldest of the latest 20.
+  // The strokes before it are next, back to the oldest of the latest 20. One that the finger was
+  // still making counts among those 20, so at most 19 are left after it.
   claim if @game is none and strokes.latest(old @strokes) is not none {
     before = (old @strokes).finished
     identical(

@@ -83,8 +83,7 @@ pub fn App.start_match(edit self) {
 
   if edit @race is some(current) { current.abandon() }
   @lift_finger()
-  @strokes.extend(wipe_clean(edit @glass))
-  @strokes.finish()
+  @strokes.add(wipe_clean(edit @glass))
   @game = Match.new()
 }
 
@@ -122,8 +121,7 @@ fn App.dab(edit self, coating: Coating) {
     return
   }
 
-  @strokes.extend(game.dab(edit @glass, @finger, coating))
-  @strokes.finish()
+  @strokes.add(game.dab(edit @glass, @finger, coating))
 }
 
 pub fn App.ask_to_give_up(edit self) {

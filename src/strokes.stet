@@ -52,13 +52,22 @@ pub fn Strokes.extend(edit self, changes: Changes) {
   }
 }
 
-// Ends the current stroke, which doesn't count if it changed no cell.
+// Ends the current stroke.
 pub fn Strokes.finish(edit self) {
   claim has_ended(old self, self)
 
-  if @current.is_empty() { return }
+  if not @current.is_empty() { @add(replace(edit @current, Map())) }
+}
 
-  @finished.push(Frozen.of(replace(edit @current, Map())))
+// Adds a whole stroke, which doesn't count if it changed no cell.
+pub fn Strokes.add(edit self, take stroke: Changes) {
+  proved require @current.is_empty()
+
+  claim is_added(old @finished, old stroke, @finished) and identical(@current, old @current)
+
+  if stroke.is_empty() { return }
+
+  @finished.push(Frozen.of(stroke))
   if @finished.size > max_kept { @finished.remove(0) }
 }
 

@@ -1,5 +1,5 @@
 // The state of the ride, and what the player can do to it. This knows nothing about the screen.
-part app_matches
+part app_matches, app_strokes
 
 import colors { ColorSupport }
 import random { Rng }
@@ -36,7 +36,7 @@ pub type App {
   pub readonly refusal: Refusal? = none,
   pub readonly is_help_open: Bool = false,
   // The colors that the terminal can show.
-  pub palette: ColorSupport = :true_color,
+  pub readonly palette: ColorSupport = :true_color,
   rng: Rng,
 }
   // **Every finisher gets a tree.** No drop is empty, so one that was left out would show here.
@@ -96,25 +96,14 @@ pub type App {
       and @game?.has_tried == (old @game)?.has_tried
   }
 
-  // A stroke ends when the finger lifts, and only the finger or a match's cleaning adds to the
-  // strokes.
+  // Strokes, in app_strokes.stet. Only the finger or a match's cleaning adds one. Your sister's dab
+  // comes in a tick, and isn't one.
   claim if @smearing is none { @strokes.current.is_empty() }
   claim every method except [move_finger, press_finger, smear, dab, start_match, take_back] {
-    if @smearing is none and old @smearing is not none {
-      has_ended(old @strokes, @strokes)
-    } else {
-      identical(@strokes, old @strokes)
-    }
+    keeps_strokes(old self, self)
   }
 
-  // **No wax or soap changes without a stroke that can take it back.** Only your sister's dab,
-  // which comes in a tick, and taking back itself are let off.
-  claim every method except [tick, take_back] {
-    every spot: Spot {
-      @glass.coating_at(spot) == (old @glass).coating_at(spot)
-        or (strokes.latest(@strokes) is some(stroke) and stroke.has(spot))
-    }
-  }
+  claim every method except [tick, take_back] { can_be_taken_back(old self, self) }
 
   // In free play, nothing else changes wax or soap behind a stroke's back.
   claim every method except [move_finger, press_finger, smear, take_back] {
@@ -220,6 +209,8 @@ pub fn App.tick(edit self) {
   }
 }
 
+pub fn App.set_palette(edit self, palette: ColorSupport) { @palette = palette }
+
 pub fn App.toggle_pause(edit self) { @is_paused = not @is_paused }
 
 pub fn App.speed_up(edit self) { @speed = min(@speed + speed_step, forces.top_speed) }
@@ -290,97 +281,4 @@ pub fn App.close_trees(edit self) { @open_tree = none }
 // Goes to an earlier or a later finisher, if there is one.
 pub fn App.turn_tree(edit self, by: Int) {
   if @open_tree is some(at) and 0 <= at + by < @finishers.kept.size { @open_tree = at + by }
-}
-
-// The finger stops at the window's frame.
-fn App.on_glass(self, spot: Spot) -> Spot {
-  Spot {
-    column: spot.column.clamp(0, max(@glass.columns - 1, 0)),
-    row: spot.row.clamp(0, max(@glass.rows - 1, 0)),
-  }
-}
-
-pub fn App.move_finger(edit self, across: Int, down: Int) {
-  // **A stroke keeps what each cell had before the stroke first changed it,** and no other cell.
-  claim every spot: Spot {
-    @strokes.current.get(spot)
-      == ((old @strokes).current.get(spot) else fingertip.replaced(old @glass, @glass, spot))
-  }
-
-  claim identical(@strokes.finished, (old @strokes).finished)
-
-  @finger = @on_glass(Spot { column: @finger.column + across, row: @finger.row + down })
-  @smear()
-}
-
-// Presses the finger to the glass with this coating, or lifts it if it's already smearing that. In
-// a match it only dabs.
-pub fn App.press_finger(edit self, coating: Coating) {
-  // **Each press ends one stroke, and the next starts from the glass as it is.** A dab is a whole
-  // one.
-  claim if @game is none {
-    is_added((old @strokes).finished, (old @strokes).current, @strokes.finished)
-      and fingertip.records(@strokes.current, old @glass, @glass)
-  } else {
-    any dab: Changes {
-      fingertip.records(dab, old @glass, @glass)
-        and is_added((old @strokes).finished, dab, @strokes.finished)
-    }
-  }
-
-  if @game is not none { return @dab(coating) }
-
-  @strokes.finish()
-  @smearing = if @smearing == coating { none } else { coating }
-  @smear()
-}
-
-pub fn App.lift_finger(edit self) {
-  @smearing = none
-  @strokes.finish()
-}
-
-fn App.smear(edit self) {
-  if @smearing is some(coating) {
-    @strokes.extend(fingertip.press(edit @glass, @finger, coating))
-  }
-}
-
-// Lifts the finger, and takes back the latest stroke. In a match only a paid dab may change wax or
-// soap, so there's nothing that it can take back.
-pub fn App.take_back(edit self) {
-  // **Each cell that the latest stroke changed is as it was before, and no other cell changes.**
-  claim if @game is none and strokes.latest(old @strokes) is some(stroke) {
-    is_taken_back(stroke, old @glass, @glass) and @refusal == old @refusal
-  } else {
-    identical(@glass, old @glass) and identical(@strokes, old @strokes) and @refusal == :no_stroke
-  }
-
-  // The strokes before it are next, back to the oldest of the latest 20. One that the finger was
-  // still making counts among those 20, so at most 19 are left after it.
-  claim if @game is none and strokes.latest(old @strokes) is not none {
-    before = (old @strokes).finished
-    identical(
-      @strokes.finished[..],
-      if (old @strokes).current.is_empty() {
-        before[..before.size - 1]
-      } else {
-        before[max(before.size - 19, 0)..]
-      },
-    )
-  }
-
-  // **It moves no water and no mark.** It lifts the finger, and leaves the rest of the ride alone.
-  claim identical(@glass.drops, old @glass.drops) and identical(@glass.films, old @glass.films)
-  claim identical(@glass.path, old @glass.path) and @glass.ledger == old @glass.ledger
-  claim identical(self, App {
-    ..old self,
-    glass: @glass,
-    strokes: @strokes,
-    smearing: none,
-    refusal: @refusal,
-  })
-
-  @lift_finger()
-  if @game is not none or not @strokes.take_back(edit @glass) { @refusal = :no_stroke }
 }

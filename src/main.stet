@@ -47,7 +47,7 @@ fn run_on_screen(edit app: App) -> ui.Ending {
 fn main() -> u8 {
   options = cli.read<Options>("raindrops") catch e { return cli.report(e) }
   var app = App.new(options.seed else u32(Random.below(1 << 32)))
-  app.palette = terminal.palette(:output)
+  app.set_palette(terminal.palette(:output))
   ending = run_on_screen(edit app) catch e {
     return io.report(1, "raindrops: can't use the terminal: {e}")
   }

@@ -154,7 +154,7 @@ fn every_lighting() -> List<Lighting> {
 test "with 256 colors, wax is amber and soap is green, under any light" {
   (coating, wanted) = each((Coating.wax, rgb(255, 191, 0)), (Coating.soap, rgb(0, 255, 40)))
   var app = App.new(1)
-  app.palette = :ansi256
+  app.set_palette(:ansi256)
   app.fit(12, 4)
   app.press_finger(coating)
   app.lift_finger()
@@ -174,7 +174,7 @@ test "with 256 colors, wax is amber and soap is green, under any light" {
 test "with 256 colors, the middle of each light has its own hue" {
   hue = each(scenery.Hue.all)
   var app = App.new(1)
-  app.palette = :ansi256
+  app.set_palette(:ansi256)
   light = scenery.Light { x: 1.0, y: 0.5, radius: 0.2, hue }
   neighbor = scenery.Light { ..light, x: 1.21, hue: :green }
   for x in [0.9, 1.0, 1.1] {

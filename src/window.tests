@@ -16,7 +16,7 @@ test "a terminal with few colors gets black behind the glass" {
     (ColorSupport.ansi16, false),
     (ColorSupport.no_color, false),
   )
-  ride.app.palette = palette
+  ride.app.set_palette(palette)
   runs = ride.frame().runs()[5]
   expect runs.any(run => run.style.background is :rgb(_, _, _)) == has_backdrop
 }

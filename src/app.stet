@@ -1,5 +1,5 @@
 // The state of the ride, and what the player can do to it. This knows nothing about the screen.
-part app_matches, app_strokes
+part app_bets, app_matches, app_strokes
 
 import colors { ColorSupport }
 import random { Rng }
@@ -42,18 +42,10 @@ pub type App {
   // **Every finisher gets a tree.** No drop is empty, so one that was left out would show here.
   claim @finishers.water.volume == @glass.ledger.run_off
 
-  // **No bet is stalled out of sight.** While it's on, your drop is on the glass, and neither is
-  // hidden.
-  claim if is_on(@race) {
-    marked(@glass.drops, :favorite) == 1 and marks_in_sight(@glass)
-  }
-
-  // **No bet outlasts a change in the glass's size, and none scores by it.**
-  claim every method {
-    if @glass.columns != old @glass.columns or @glass.rows != old @glass.rows {
-      not is_on(@race) and @score == old @score
-    }
-  }
+  // Bets, in app_bets.stet.
+  claim bet_is_in_sight(@race, @glass)
+  claim every method { resize_ends_bet(old self, self) }
+  claim every method { starts_clinging(old self, self) }
 
   // Only a bet that's on can score, and one that's over stays as it ended until the next.
   claim every method { is_on(old @race) or @score == old @score }
@@ -63,15 +55,6 @@ pub type App {
   claim if @game is some(game) {
     @smearing is none
       and if is_on(@race) { not game.is_over() and marked(@glass.drops, :rival) == 1 }
-  }
-
-  // **No race for sweets starts with a drop that's already running.**
-  claim every method {
-    if @game is not none and is_on(@race) and not is_on(old @race) {
-      every spot, drop in @glass.drops {
-        if drop.has(:favorite) or drop.has(:rival) { not (old @glass).is_loose(spot, @speed) }
-      }
-    }
   }
 
   // **There's no way out of a match but to its end, and sweets leave the pot only for a race's
@@ -109,8 +92,6 @@ pub type App {
   claim every method except [move_finger, press_finger, smear, take_back] {
     if @game is none { identical(@glass.coatings, old @glass.coatings) }
   }
-
-spec fn is_on(bet: Race?) -> Bool { bet is some(current) and current.outcome is none }
 
 // The glass has no size until `fit` gives it one.
 pub fn App.new(seed: u32) -> App { App { glass: Glass.new(0, 0, seed), rng: random.new(seed) } }
@@ -175,25 +156,14 @@ pub fn App.tick(edit self) {
   claim @game?.yours.dabs == (old @game)?.yours.dabs
   claim if old @game is none { identical(@glass.coatings, old @glass.coatings) }
 
-  // **A marked drop that leaves the glass decides a bet that's on,** whatever else finishes.
-  claim if is_on(old @race) {
-    yours = marked(@glass.drops, :favorite) < marked(old @glass.drops, :favorite)
-    hers = marked(@glass.drops, :rival) < marked(old @glass.drops, :rival)
-    was = old @score
-    match @race?.outcome {
-      none => is_on(@race) and not yours and not hers and @score == was
-      some(:won) => yours and not hers and @score == Score { ..was, won: was.won + 1 }
-      some(:lost) => hers and not yours and @score == Score { ..was, lost: was.lost + 1 }
-      some(:tied) => yours and hers and @score == Score { ..was, tied: was.tied + 1 }
-      some(:called_off) | some(:abandoned) => false
-    }
-  }
+  claim finish_decides_bet(old self, self)
 
   if @is_paused or @is_covered() { return }
 
+  has_bet_on = @has_bet_on()
   @meters_driven += F64(@speed) / 3.6 / F64(weather.ticks_per_second)
   finishers = weather.tick(edit @glass, edit @rng, @speed)
-  if edit @race is some(current) and current.outcome is none {
+  if has_bet_on and edit @race is some(current) {
     current.follow(finishers, edit @score)
     if edit @game is some(game) {
       if current.outcome is some(outcome) { game.settle(outcome) } else { game.watch(edit @glass) }
@@ -222,48 +192,6 @@ pub fn App.open_help(edit self) { @is_help_open = true }
 pub fn App.close_help(edit self) { @is_help_open = false }
 
 pub fn App.forget_refusal(edit self) { @refusal = none }
-
-pub fn App.has_bet_on(self) -> Bool { @race is some(current) and current.outcome is none }
-
-// In free play, a new bet calls off one that's undecided.
-pub fn App.bet(edit self) {
-  // **In a match a bet is final,** and one that's refused moves no sweet and no mark. One that's
-  // made takes the stake from you both, or as much as the poorer of you has.
-  claim if old @game is some(before) {
-    if is_on(old @race) or not is_on(@race) {
-      identical(self, App { ..old self, refusal: @refusal })
-    } else {
-      @game is some(after) and has_staked(before, after)
-    }
-  }
-
-  claim before race.start_for_sweets(_, finger, speed) {
-    finger == old @finger and speed == old @speed
-  }
-
-  claim if old @game is not none { race.start never called }
-
-  edit game = @game else {
-    if race.start(edit @glass, @finger) is some(started) { @race = started }
-    return
-  }
-
-  if @race is some(current) and current.outcome is none {
-    @refusal = :bet_is_on
-  } else if game.phase is :playing {
-    @race = race.start_for_sweets(edit @glass, @finger, @speed) catch missing {
-      @refusal = :no_drop(missing)
-      return
-    }
-
-    game.put_in_stakes()
-  }
-}
-
-pub fn App.point_at_contender(edit self) {
-  @lift_finger()
-  if race.next_contender(@glass, @finger, @speed) is some(spot) { @finger = spot }
-}
 
 // Your favorite's tree is on show from its finish until your next bet, and otherwise the latest.
 pub fn App.featured_tree(self) -> Size? {

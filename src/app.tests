@@ -70,40 +70,6 @@ test "every drop that finishes in a tick gets its tree, in order" {
   expect app.finishers.kept.filter_map(finisher => finisher.picked) == [4]
 }
 
-test "a marked drop decides the bet in the tick that it finishes, however many finish with it" {
-  var scores = Set<(Int, Int, Int)>()
-  for lane in 0..8 {
-    var app = app_with(0, List.filled_by(8, each => (5 * each, 7, 4000)))
-    app.finger = at(5 * lane, 7)
-    app.bet()
-    while Mark.all.all(mark => app.glass.find(mark) is not none) {
-      expect app.score == Score {}
-      app.tick()
-    }
-
-    expect app.score == match (app.glass.find(:favorite), app.glass.find(:rival)) {
-      (none, none) => Score { tied: 1 }
-      (none, some(_)) => Score { won: 1 }
-      (some(_), _) => Score { lost: 1 }
-    }
-
-    scores.add((app.score.won, app.score.lost, app.score.tied))
-  }
-
-  expect scores.size == 3
-}
-
-test "a new bet calls off an undecided one, and the old favorite's finish counts for nothing" {
-  var app = app_with(0, [(5, 7, 4000), (20, 0, 5), (32, 0, 5)])
-  app.finger = at(5, 7)
-  app.bet()
-  app.finger = at(20, 0)
-  app.bet()
-  for _ in 0..20 { app.tick() }
-  expect app.finishers.kept.map(finisher => finisher.drop.number) == [1]
-  expect app.score == Score {} and app.race?.picked == 2 and app.finishers.last_favorite() is none
-}
-
 test "the latest tree is on show, or your favorite's from its finish until your next bet" {
   var app = app_with(0, [(5, 7, 4000), (20, 0, 4000), (30, 0, 4000), (38, 0, 5)])
   expect app.featured_tree() is none
@@ -113,61 +79,4 @@ test "the latest tree is on show, or your favorite's from its finish until your 
   expect app.finishers.kept[0].picked == 1 and app.featured_tree() == 0
   app.bet()
   expect app.featured_tree() == 2
-}
-
-test "a drop that's out of sight stays there, so shrinking the screen can't win a race" {
-  var app = app_with(0, [(30, 0, 400), (2, 0, 5)])
-  app.finger = at(30, 0)
-  app.bet()
-  app.fit(20, 8)
-  for _ in 0..100 { app.tick() }
-  expect app.glass.find(:favorite) == at(30, 0) and app.score == Score {}
-
-  app.fit(40, 8)
-  for _ in 0..400 { app.tick() }
-  expect app.finishers.last_favorite() is not none and app.score == Score {}
-}
-
-test "a drop that's out of sight can't swallow yours at the finish line" {
-  var app = app_with(0, [(20, 7, 900), (20, 5, 200), (2, 0, 5)])
-  app.fit(40, 7)
-  app.finger = at(20, 5)
-  app.bet()
-  for _ in 0..200 { app.tick() }
-  expect app.score == Score { won: 1 } and app.glass.drops[at(20, 7)].volume == 900
-}
-
-test "the path is where your favorite has been since the last bet" {
-  var app = app_with(0, [(5, 0, 400), (17, 0, 400)]), visited = Set<Spot>()
-  app.bet()
-  while app.glass.find(:favorite) is some(spot) {
-    visited.add(spot)
-    app.tick()
-  }
-
-  expect visited.size >= 7 and app.glass.path == visited
-
-  app.bet()
-  expect app.glass.path.keys() == [app.glass.find(:favorite) else panic("no bet")]
-}
-
-type Shift = Int where -2 <= it <= 2
-
-test "every trail that your drop leaves is on its path" (seed: u32, shift: Shift, extra: u8) {
-  // The lower drop can only slide away from yours. If they merge, it's before that one moves.
-  var app = app_with(0, [(20, 0, 3900 + extra), (20 + shift, 2, 4000)], seed)
-  app.finger = at(20, 0)
-  app.bet()
-  app.tick()
-  has_merged = app.glass.find(:favorite) == app.glass.find(:rival)
-  for spot, _ in app.glass.films {
-    expect app.glass.path.has(spot) == (spot.row == 0 or has_merged)
-  }
-}
-
-test "Tab skips a drop that the wind is already moving" {
-  (speed, column) = each((0, 10), (120, 20))
-  var app = app_with(speed, [(10, 0, 70), (20, 0, 5)])
-  app.point_at_contender()
-  expect app.finger == at(column, 0)
 }

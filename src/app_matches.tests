@@ -133,56 +133,6 @@ test "the race waits behind the question, and giving up scores nothing" {
   expect ride.spot(:favorite) != first and ride.app.has_bet_on()
 }
 
-test "a bet takes the nearest drop that clings in the top seven of twenty rows" {
-  var ride = new_match(52, 24)
-  lay(edit ride.app, [(20, 19, 5), (20, 7, 5), (20, 5, 400), (26, 6, 5), (20, 0, 5), (38, 7, 5)])
-  ride.app.finger = at(20, 19)
-  ride.press("\r")
-  expect ride.spot(:favorite) == at(26, 6) and ride.spot(:rival) == at(38, 7)
-}
-
-test "if there's no drop for one of you, the screen says so, and no sweet or mark moves" {
-  var ride = new_match(52, 24)
-  (other, words) =
-    each((at(20, 7), "No drop clings near the top."), (at(20, 6), "No drop for your sister."))
-  lay(edit ride.app, [(other.column, other.row, 5)])
-  if other.row == 7 { ride.app.glass.catch_rain(at(30, 2), 400) }
-  ride.app.glass.pick(:rival, other)
-  (glass, news) = (copy ride.app.glass, ride.news())
-  ride.press("\r")
-  expect ride.says(words) and ride.sweets() == [10, 10, 0] and ride.dabs() == [5, 5]
-  expect ride.app.glass == glass and ride.app.race is none and ride.news() == news
-}
-
-test "in a match, neither drop is sliding when the stakes go in" {
-  var ride = Ride.new(seed: 24)
-  ride.press("pm3\t\r")
-  expect ride.sweets() == [7, 7, 6] and ride.says("◆ Hers #") and not ride.says("sliding")
-}
-
-test "your sister passes over a sliding drop in a match, but not in free play" {
-  (keys, hers) = each(("----m", at(40, 2)), ("----", at(22, 2)))
-  var ride = Ride.new()
-  ride.app.finger = at(22, 2)
-  ride.press("{keys}w{escape}")
-  lay(edit ride.app, [(10, 2, 70), (22, 2, 70), (40, 2, 30)])
-  ride.app.finger = at(10, 2)
-  ride.press("\r")
-  expect ride.spot(:favorite) == at(10, 2) and ride.spot(:rival) == hers
-}
-
-test "if every other drop is sliding, there's none for your sister, and no sweet or mark moves" {
-  var ride = new_match()
-  ride.app.finger = at(22, 2)
-  ride.press("w")
-  lay(edit ride.app, [(10, 2, 70), (22, 2, 70)])
-  ride.app.finger = at(10, 2)
-  glass = copy ride.app.glass
-  ride.press("\r")
-  expect ride.says("No drop for your sister.") and ride.sweets() == [10, 10, 0]
-  expect ride.app.glass == glass and ride.app.race is none
-}
-
 test "each dab that changes a cell costs one of five, and moving smears nothing" {
   var ride = Ride.new()
   ride.press("mpJ")

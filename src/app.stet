@@ -1,8 +1,10 @@
 // The state of the ride, and what the player can do to it. This knows nothing about the screen.
-part app_bets, app_matches, app_strokes
+// Time passes in this file, and each part has one subject's code and rules.
+part app_bets, app_matches, app_strokes, app_trees
 
 import colors { ColorSupport }
 import random { Rng }
+import ./drop { Drop }
 import ./fingertip { Changes }
 import ./finishers { Finishers }
 import ./forces { Coating, Speed }
@@ -39,8 +41,9 @@ pub type App {
   pub readonly palette: ColorSupport = :true_color,
   rng: Rng,
 }
-  // **Every finisher gets a tree.** No drop is empty, so one that was left out would show here.
-  claim @finishers.water.volume == @glass.ledger.run_off
+  // The rules that are named here are spelled out beside the code that they're about.
+  // Trees, in app_trees.stet.
+  claim every_finisher_has_a_tree(@finishers, @glass)
 
   // Bets, in app_bets.stet.
   claim bet_is_in_sight(@race, @glass)
@@ -165,18 +168,10 @@ pub fn App.tick(edit self) {
   finishers = weather.tick(edit @glass, edit @rng, @speed)
   if has_bet_on and edit @race is some(current) {
     current.follow(finishers, edit @score)
-    if edit @game is some(game) {
-      if current.outcome is some(outcome) { game.settle(outcome) } else { game.watch(edit @glass) }
-    }
+    if edit @game is some(game) { game.follow(current.outcome, edit @glass) }
   }
 
-  spec finished = finishers
-  for index, drop in take finishers {
-    invariant @finishers.water.volume
-      == (old @finishers).water.volume + finished[..index].sum(each => each.volume)
-
-    @finishers.add(drop, @race?.picked)
-  }
+  keep_trees(edit @finishers, finishers, @race?.picked)
 }
 
 pub fn App.set_palette(edit self, palette: ColorSupport) { @palette = palette }
@@ -192,21 +187,3 @@ pub fn App.open_help(edit self) { @is_help_open = true }
 pub fn App.close_help(edit self) { @is_help_open = false }
 
 pub fn App.forget_refusal(edit self) { @refusal = none }
-
-// Your favorite's tree is on show from its finish until your next bet, and otherwise the latest.
-pub fn App.featured_tree(self) -> Size? {
-  if @race is not none and @glass.find(:favorite) is none { return @finishers.last_favorite() }
-  Size.of(@finishers.kept.size - 1)
-}
-
-pub fn App.open_trees(edit self) {
-  @open_tree = @featured_tree()
-  if @open_tree is none { @refusal = :no_tree }
-}
-
-pub fn App.close_trees(edit self) { @open_tree = none }
-
-// Goes to an earlier or a later finisher, if there is one.
-pub fn App.turn_tree(edit self, by: Int) {
-  if @open_tree is some(at) and 0 <= at + by < @finishers.kept.size { @open_tree = at + by }
-}

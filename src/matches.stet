@@ -93,8 +93,13 @@ pub fn Match.put_in_stakes(edit self) {
   (@has_had_bet, @has_tried, @news_ticks) = (true, false, 0)
 }
 
+// Follows a tick of a race that was on, which has this outcome now.
+pub fn Match.follow(edit self, outcome: Outcome?, edit glass: Glass) {
+  if outcome is some(ended) { @settle(ended) } else { @watch(edit glass) }
+}
+
 // A race's winner takes the pot. If there's none, it stays for the next race.
-pub fn Match.settle(edit self, outcome: Outcome) {
+fn Match.settle(edit self, outcome: Outcome) {
   @score.add(outcome)
   match outcome {
     :won => @pay(:you)
@@ -115,7 +120,7 @@ pub fn Match.dab(edit self, edit glass: Glass, finger: Spot, coating: Coating) -
 }
 
 // Your sister looks at the race after each tick that leaves it undecided.
-pub fn Match.watch(edit self, edit glass: Glass) {
+fn Match.watch(edit self, edit glass: Glass) {
   claim @has_tried == (old @has_tried or has_lead(glass))
 
   if @news_ticks > 0 { @news_ticks -= 1 }

@@ -1,6 +1,6 @@
 // The state of the ride, and what the player can do to it. This knows nothing about the screen.
 // Time passes in this file, and each part has one subject's code and rules.
-part app_bets, app_matches, app_strokes, app_trees
+part app_bets, app_dabs, app_matches, app_strokes, app_trees
 
 import colors { ColorSupport }
 import random { Rng }
@@ -18,6 +18,8 @@ const speed_step = 10
 
 pub type Refusal = bet_is_on | no_drop(NoDrop) | no_dabs | no_stroke | no_tree
 
+// A type's claims have to stand below it. So most of these only name a rule, which is spelled out
+// in the part that has its code.
 pub type App {
   pub readonly glass: Glass,
   pub readonly speed: Speed = 40,
@@ -41,7 +43,6 @@ pub type App {
   pub readonly palette: ColorSupport = :true_color,
   rng: Rng,
 }
-  // The rules that are named here are spelled out beside the code that they're about.
   // Trees, in app_trees.stet.
   claim every_finisher_has_a_tree(@finishers, @glass)
 
@@ -54,26 +55,10 @@ pub type App {
   claim every method { is_on(old @race) or @score == old @score }
   claim every method except [bet] { is_on(old @race) or @race?.outcome == (old @race)?.outcome }
 
-  // In a match the finger is never down, nobody races alone, and no bet outlasts the match.
-  claim if @game is some(game) {
-    @smearing is none
-      and if is_on(@race) { not game.is_over() and marked(@glass.drops, :rival) == 1 }
-  }
-
-  // **There's no way out of a match but to its end, and sweets leave the pot only for a race's
-  // winner, once.**
-  claim every method {
-    if old @game is some(before) and not before.is_over() {
-      @game is some(after) and pays_only(decided(old @race, @race), before, after)
-    }
-  }
-
-  // **In a match, wax and soap change only by a paid dab,** and no dab is given back.
-  claim every method {
-    if old @game is some(before) and not before.is_over() {
-      @game is some(after) and pays_for_dabs(before, after, old @glass, @glass, old @finger)
-    }
-  }
+  // Matches and their dabs, in app_matches.stet and app_dabs.stet.
+  claim if @game is some(game) { suits_match(game, @smearing, @race, @glass) }
+  claim every method { match_goes_on_fairly(old self, self) }
+  claim every method { dabs_are_paid(old self, self) }
 
   // Only a bet or a tick moves a sweet, or has any effect on your sister's cheating.
   claim every method except [bet, tick, start_match, leave_match] {
@@ -104,6 +89,16 @@ fn App.is_covered(self) -> Bool {
   @is_help_open or @open_tree is not none or @is_match_waiting()
 }
 
+// The claims have their own list of what the ride waits for, so that a slip in `is_covered` can't
+// change them too.
+spec fn is_held_up(app: App) -> Bool {
+  app.is_help_open
+    or app.open_tree is not none
+    or app.game?.phase is some(:asking) | some(:won_by(_))
+}
+
+spec fn stands_still(app: App) -> Bool { app.is_paused or is_held_up(app) }
+
 // Makes the glass as large as its room on the screen. A new size moves the finish line and can hide
 // a drop, so it calls off a bet that's on.
 pub fn App.fit(edit self, columns: Size, rows: Size) {
@@ -114,9 +109,7 @@ pub fn App.fit(edit self, columns: Size, rows: Size) {
   }
 
   // Not even the first beads fall behind a card, a question or the trees.
-  claim if old @is_help_open or old @open_tree is not none or is_held_up(old @game) {
-    identical(@glass.drops, old @glass.drops)
-  }
+  claim if is_held_up(old self) { identical(@glass.drops, old @glass.drops) }
 
   is_resized = columns != @glass.columns or rows != @glass.rows
   if is_resized and edit @race is some(current) { current.call_off() }
@@ -135,31 +128,14 @@ pub fn App.tick(edit self) {
   claim before Glass.slide(_, _, _, speed) { speed == old @speed }
 
   // **The ride stands still while it's paused, or behind a card, a question or the trees.**
-  claim if old @is_paused
-      or old @is_help_open
-      or old @open_tree is not none
-      or is_held_up(old @game) {
-    identical(self, old self)
-  }
-
-  // **Your sister tries to cheat the first time that your drop is two rows below hers,** and never
-  // again in that race. She needs no luck: if she has a dab, her patch is then all wax.
-  claim if old @game is some(before) and @game is some(after) {
-    is_running = not (old @is_paused
-      or old @is_help_open
-      or old @open_tree is not none
-      or is_held_up(old @game))
-    if is_running and is_on(@race) and not before.has_tried and has_lead(@glass) {
-      after.has_tried and if before.hers.dabs > 0 { is_hers_waxed(@glass) }
-    } else {
-      after.has_tried == before.has_tried and after.hers.dabs == before.hers.dabs
-    }
-  }
-
-  claim @game?.yours.dabs == (old @game)?.yours.dabs
-  claim if old @game is none { identical(@glass.coatings, old @glass.coatings) }
+  claim if stands_still(old self) { identical(self, old self) }
 
   claim finish_decides_bet(old self, self)
+  claim she_cheats_on_cue(old self, self)
+
+  // A tick uses none of your dabs, and in free play it changes no wax or soap.
+  claim @game?.yours.dabs == (old @game)?.yours.dabs
+  claim if old @game is none { identical(@glass.coatings, old @glass.coatings) }
 
   if @is_paused or @is_covered() { return }
 

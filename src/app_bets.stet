@@ -40,6 +40,14 @@ spec fn starts_clinging(before: App, after: App) -> Bool {
   }
 }
 
+spec fn has_staked(before: Match, after: Match) -> Bool {
+  amount = min(before.stake, min(before.yours.sweets, before.hers.sweets))
+  after.yours.sweets == before.yours.sweets - amount
+    and after.hers.sweets == before.hers.sweets - amount
+    and after.hers.dabs == before.hers.dabs
+    and not after.has_tried
+}
+
 pub fn App.has_bet_on(self) -> Bool { @race is some(current) and current.outcome is none }
 
 // In free play, a new bet calls off one that's undecided.

@@ -1,7 +1,18 @@
 // What the player can do in a match. The glass, the finger and the race are those of free play.
 part of app
 
-spec fn is_held_up(game: Match?) -> Bool { game?.phase is some(:asking) | some(:won_by(_)) }
+// In a match the finger is never down, nobody races alone, and no bet outlasts the match.
+spec fn suits_match(game: Match, smearing: Coating?, bet: Race?, glass: Glass) -> Bool {
+  smearing is none and (not is_on(bet) or (not game.is_over() and marked(glass.drops, :rival) == 1))
+}
+
+// **There's no way out of a match but to its end, and sweets leave the pot only for a race's
+// winner, once.**
+spec fn match_goes_on_fairly(before: App, after: App) -> Bool {
+  was = before.game else return true
+  was.is_over()
+    or (after.game is some(game) and pays_only(decided(before.race, after.race), was, game))
+}
 
 // The outcome that a bet has just reached, if it has.
 spec fn decided(before: Race?, after: Race?) -> Outcome? {
@@ -17,38 +28,6 @@ spec fn pays_only(outcome: Outcome?, before: Match, after: Match) -> Bool {
     some(:lost) => her_gain == before.pot and your_gain == 0 and after.pot == 0
     some(_) => your_gain == 0 and her_gain == 0 and after.pot == before.pot
     none => your_gain == her_gain and your_gain <= 0 and after.pot >= before.pot
-  }
-}
-
-spec fn has_staked(before: Match, after: Match) -> Bool {
-  amount = min(before.stake, min(before.yours.sweets, before.hers.sweets))
-  after.yours.sweets == before.yours.sweets - amount
-    and after.hers.sweets == before.hers.sweets - amount
-    and after.hers.dabs == before.hers.dabs
-    and not after.has_tried
-}
-
-// Either no dab is used and no coating changes, or one of you pays one dab for one patch that did
-// change: yours under your finger, and hers of wax on her drop.
-spec fn pays_for_dabs(before: Match, after: Match, was: Glass, glass: Glass, finger: Spot) -> Bool {
-  match (before.yours.dabs - after.yours.dabs, before.hers.dabs - after.hers.dabs) {
-    (0, 0) => identical(glass.coatings, was.coatings)
-    (1, 0) => fingertip.differs(was, glass)
-      and any coating: Coating { fingertip.is_pressed(was, glass, finger, coating) }
-    (0, 1) => fingertip.differs(was, glass) and every spot, drop in glass.drops {
-      if drop.has(:rival) { fingertip.is_pressed(was, glass, spot, :wax) }
-    }
-    else => false
-  }
-}
-
-spec fn is_hers_waxed(glass: Glass) -> Bool {
-  every hers, drop in glass.drops {
-    if drop.has(:rival) {
-      every spot: Spot {
-        if fingertip.covers(hers, spot) and glass.contains(spot) { glass.coating_at(spot) is :wax }
-      }
-    }
   }
 }
 
@@ -107,21 +86,6 @@ fn wipe_clean(edit glass: Glass) -> Changes {
 
 pub fn App.set_stake(edit self, stake: Stake) {
   if edit @game is some(game) { game.set_stake(stake) }
-}
-
-fn App.dab(edit self, coating: Coating) {
-  // If you have a dab, it does coat the patch under your finger.
-  claim if old @game is some(game) and game.yours.dabs > 0 {
-    fingertip.is_pressed(old @glass, @glass, @finger, coating)
-  }
-
-  edit game = @game else return
-  if game.yours.dabs == 0 {
-    @refusal = :no_dabs
-    return
-  }
-
-  @strokes.add(game.dab(edit @glass, @finger, coating))
 }
 
 pub fn App.ask_to_give_up(edit self) {

@@ -87,7 +87,7 @@ test "every trail that your drop leaves is on its path" (seed: u32, shift: Shift
   app.bet()
   app.tick()
   has_merged = app.glass.find(:favorite) == app.glass.find(:rival)
-  for spot, _ in app.glass.films {
+  for spot, _ in app.glass.trails {
     expect app.glass.path.has(spot) == (spot.row == 0 or has_merged)
   }
 }

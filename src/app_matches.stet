@@ -55,7 +55,7 @@ pub fn App.start_match(edit self) {
       and is_added(lifted.finished, cleaning, @strokes.finished)
   }
 
-  claim identical(@glass.drops, old @glass.drops) and identical(@glass.films, old @glass.films)
+  claim identical(@glass.drops, old @glass.drops) and identical(@glass.trails, old @glass.trails)
   claim @score == old @score
 
   if @game is some(game) and not game.is_over() { return }

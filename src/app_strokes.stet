@@ -97,7 +97,7 @@ pub fn App.take_back(edit self) {
   }
 
   // **It moves no water and no mark.** It lifts the finger, and leaves the rest of the ride alone.
-  claim identical(@glass.drops, old @glass.drops) and identical(@glass.films, old @glass.films)
+  claim identical(@glass.drops, old @glass.drops) and identical(@glass.trails, old @glass.trails)
   claim identical(@glass.path, old @glass.path) and @glass.ledger == old @glass.ledger
   claim identical(self, App {
     ..old self,

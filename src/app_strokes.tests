@@ -115,7 +115,7 @@ test "u in a race takes back the wax and nothing else, and the race is scored on
   ride.press("u")
   glass = copy ride.app.glass
   expect glass.coatings.is_empty() and ride.water_panel() == water
-  expect glass.drops == before.glass.drops and glass.films == before.glass.films
+  expect glass.drops == before.glass.drops and glass.trails == before.glass.trails
   expect glass.path == before.glass.path and ride.app.race == before.race
   expect ride.says("You 0, sis 0, tied 0")
 

@@ -11,7 +11,7 @@ pub type Drop {
   pub readonly number: Int,
   pub readonly fell_as: Volume,
   pub readonly volume: Volume,
-  // All the water that this drop has left behind it.
+  // All the water that this drop has left behind it, on all the spots that it has passed.
   pub readonly trail: Int = 0,
   // Each is as it was when it was swallowed, with a tree of its own.
   pub readonly absorbed: List<Frozen<Drop>> = [],

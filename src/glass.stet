@@ -24,8 +24,10 @@ pub fn Spot.toward(self, heading: Heading) -> Spot {
   Spot { column: @column + heading.across, row: @row + heading.down }
 }
 
-// The water that trails have left on a spot, and the way that the last drop went from there.
-pub data Film { volume: Volume, heading: Heading }
+// The water that drops have left on one spot, and the way that the last of them went from there.
+// Its volume is that spot's *dampness*, which is 0 without a trail. A line of trails is what the
+// player sees as a *track*.
+pub data Trail { volume: Volume, heading: Heading }
 
 // All the water that has fallen, and what has become of the part that's gone.
 pub data Ledger { fallen: Int = 0, run_off: Int = 0, dried: Int = 0 }
@@ -34,7 +36,7 @@ pub type Glass {
   pub readonly columns: Size,
   pub readonly rows: Size,
   pub readonly drops: Map<Spot, Drop> = Map(),
-  pub readonly films: Map<Spot, Film> = Map(),
+  pub readonly trails: Map<Spot, Trail> = Map(),
   pub readonly coatings: Map<Spot, Coating> = Map(),
   // Where your favorite has been since it was picked. It can move more than once in a tick.
   pub readonly path: Set<Spot> = Set(),
@@ -43,7 +45,7 @@ pub type Glass {
   raindrop_count: Int = 0,
 }
   // **No water appears or vanishes.**
-  claim @ledger.fallen == water_in(@drops) + film_water(@films) + @ledger.run_off + @ledger.dried
+  claim @ledger.fallen == water_in(@drops) + trail_water(@trails) + @ledger.run_off + @ledger.dried
 
   // **Only `slide` moves a drop.** Any drop that's somewhere new has just fallen.
   claim every method except [slide] { only_moved(old @raindrop_count + 1, old @drops, @drops) }
@@ -74,14 +76,14 @@ pub type Glass {
   claim every method except [resize] { @columns == old @columns and @rows == old @rows }
 
   // Only slides and drying change the trails, and wax and soap never wear away.
-  claim every method except [slide, dry] { identical(@films, old @films) }
+  claim every method except [slide, dry] { identical(@trails, old @trails) }
   claim every method except [smear] { identical(@coatings, old @coatings) }
 
   // Only wax and soap are listed, and the rest of the glass is bare.
   claim every _, coating in @coatings { coating is not :bare }
 
   // Trails don't pile up. None is thicker than the thirstiest coating takes.
-  claim every _, film in @films { film.volume <= Coating.soap.soaks_up }
+  claim every _, trail in @trails { trail.volume <= Coating.soap.soaks_up }
 
   // **No raindrop is in two trees,** or twice in one.
   claim every number: Int {
@@ -94,7 +96,7 @@ spec fn copies_in(drops: Map<Spot, Drop>, number: Int) -> Int {
 
 spec fn water_in(drops: Map<Spot, Drop>) -> Int { drops.values().sum(drop => drop.volume) }
 
-spec fn film_water(films: Map<Spot, Film>) -> Int { films.values().sum(film => film.volume) }
+spec fn trail_water(trails: Map<Spot, Trail>) -> Int { trails.values().sum(trail => trail.volume) }
 
 pub spec fn marked(drops: Map<Spot, Drop>, mark: Mark) -> Int {
   drops.values().count(drop => drop.has(mark))
@@ -182,7 +184,7 @@ pub fn Glass.contains(self, spot: Spot) -> Bool { @area().contains(spot) }
 pub fn Glass.coating_at(self, spot: Spot) -> Coating { @coatings.get(spot) else :bare }
 
 pub fn Glass.dampness_at(self, spot: Spot) -> Size {
-  if @films.get(spot) is some(film) { film.volume } else { 0 }
+  if @trails.get(spot) is some(trail) { trail.volume } else { 0 }
 }
 
 // The dirt never changes, so drops tend to stall and swerve in the same places.
@@ -195,8 +197,8 @@ pub fn Glass.grip_at(self, spot: Spot) -> Int {
   // The grip is that of the coating and the water on this very spot. Dirt adds up to half again.
   spec coating = if @contains(spot) { @coatings.get(spot) else :bare } else { Coating.bare }
   claim coating.wet_grip <= result <= coating.dry_grip * 3 / 2
-  claim if @contains(spot) and @films.get(spot) is some(film) {
-    film.volume < coating.soaks_up or result <= coating.wet_grip * 3 / 2
+  claim if @contains(spot) and @trails.get(spot) is some(trail) {
+    trail.volume < coating.soaks_up or result <= coating.wet_grip * 3 / 2
   } else {
     result >= coating.dry_grip
   }
@@ -275,9 +277,9 @@ pub fn Glass.slide(edit self, spot: Spot, heading: Heading, speed: Speed) -> Dro
   // **It goes one cell, less the trail that it leaves,** and there it joins just the drops that it
   // touches, or else it finishes. Only their marks pass on.
   claim if (old self).is_loose(spot, speed) {
-    trail = @dampness_at(spot) - (old self).dampness_at(spot)
+    top_up = @dampness_at(spot) - (old self).dampness_at(spot)
     runner = bead_at(spot, (old @drops)[spot])
-    arrival = Bead { ..runner, spot: spot.toward(heading), volume: runner.volume - trail }
+    arrival = Bead { ..runner, spot: spot.toward(heading), volume: runner.volume - top_up }
     if result is some(finisher) {
       bead_at(arrival.spot, finisher) == arrival and only_left(spot, old @drops, @drops)
     } else {
@@ -293,7 +295,7 @@ pub fn Glass.slide(edit self, spot: Spot, heading: Heading, speed: Speed) -> Dro
   }
 
   claim every other: Spot {
-    other == spot or @films.get(other) == (old @films).get(other)
+    other == spot or @trails.get(other) == (old @trails).get(other)
   }
 
   // **Every raindrop stays in a tree,** on the glass or the finisher's.
@@ -314,9 +316,9 @@ pub fn Glass.slide(edit self, spot: Spot, heading: Heading, speed: Speed) -> Dro
   next = spot.toward(heading)
   area = @area()
   var drop = @drops.swap_remove(spot) else panic("a loose drop is on the glass")
-  trail = forces.trail_left(drop.volume, coating, dampness)
-  drop.leave_trail(trail)
-  if dampness + trail > 0 { @films[spot] = Film { volume: dampness + trail, heading } }
+  top_up = forces.trail_left(drop.volume, coating, dampness)
+  drop.leave_trail(top_up)
+  if dampness + top_up > 0 { @trails[spot] = Trail { volume: dampness + top_up, heading } }
 
   prove is_on_path(@drops, @path)
   if area.contains(next) {
@@ -335,16 +337,16 @@ pub fn Glass.dry(edit self, spot: Spot) {
   claim identical(@drops, old @drops)
   claim @dampness_at(spot) == max((old self).dampness_at(spot) - 1, 0)
   claim every other: Spot {
-    other == spot or @films.get(other) == (old @films).get(other)
+    other == spot or @trails.get(other) == (old @trails).get(other)
   }
 
   claim @ledger == Ledger { ..old @ledger, dried: @ledger.dried }
 
-  film = @films.get(spot) else return
-  if film.volume > 1 {
-    @films[spot] = Film { ..film, volume: film.volume - 1 }
+  trail = @trails.get(spot) else return
+  if trail.volume > 1 {
+    @trails[spot] = Trail { ..trail, volume: trail.volume - 1 }
   } else {
-    @films.swap_remove(spot)
+    @trails.swap_remove(spot)
   }
 
   @ledger.dried += 1

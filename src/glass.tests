@@ -33,7 +33,7 @@ test "a drop holds at the grip, and moves at one unit more" {
   grip = glass_with([]).grip_at(at(5, 5))
   var glass = glass_with([(5, 5, grip)])
   _ = glass.slide(at(5, 5), :straight_down, 0)
-  expect glass.layout() == [(5, 5, grip)] and glass.films.is_empty()
+  expect glass.layout() == [(5, 5, grip)] and glass.trails.is_empty()
 
   glass.catch_rain(at(5, 5), 1)
   _ = glass.slide(at(5, 5), :straight_down, 0)
@@ -63,7 +63,7 @@ test "wax lets a small drop go and takes no trail, and soap holds a large one" {
   glass.smear(at(5, 5), :wax)
   glass.smear(at(15, 5), :soap)
   for column in [5, 15] { _ = glass.slide(at(column, 5), :down_right, 0) }
-  expect glass.layout() == [(6, 6, 31), (15, 5, 220)] and glass.films.is_empty()
+  expect glass.layout() == [(6, 6, 31), (15, 5, 220)] and glass.trails.is_empty()
 
   glass.smear(at(15, 5), :bare)
   expect glass.is_loose(at(15, 5), 0)
@@ -114,7 +114,7 @@ test "a trail dries a unit at a time" {
   glass.dry(at(5, 5))
   expect glass.dampness_at(at(5, 5)) == 2
   for _ in 0..5 { glass.dry(at(5, 5)) }
-  expect glass.films.is_empty() and glass.ledger.dried == 3
+  expect glass.trails.is_empty() and glass.ledger.dried == 3
 }
 
 test "a favorite stays marked when it swallows, when it's swallowed and when it finishes" {

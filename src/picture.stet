@@ -3,7 +3,7 @@ import extra/tui { Frame, Style }
 import ./app { App }
 import ./drop { Drop, Mark, Volume }
 import ./forces { Coating }
-import ./glass { Film, Heading, Spot }
+import ./glass { Trail, Heading, Spot }
 import ./scenery { Lighting }
 import ./tint { Tint, rgb }
 
@@ -39,9 +39,9 @@ fn cell_at(app: App, spot: Spot, lighting: Lighting) -> Cell {
   var cell = Cell { glyph: " ", ink: lighting.outside, paper: lighting.outside }
   coating = app.glass.coating_at(spot)
   cell = with_coating(cell, coating)
-  if app.glass.films.get(spot) is some(film) {
+  if app.glass.trails.get(spot) is some(trail) {
     is_favorites = app.glass.path.has(spot)
-    cell = with_film(cell.paper, film, if is_favorites { mark_look(:favorite).1 } else { water })
+    cell = with_trail(cell.paper, trail, if is_favorites { mark_look(:favorite).1 } else { water })
   }
 
   drop = app.glass.drops.get(spot)
@@ -112,20 +112,20 @@ fn with_finger(cell: Cell, app: App, spot: Spot) -> Cell {
 }
 
 // The escapes are the two diagonal box-drawing lines.
-table track_glyph(heading: Heading) -> Str {
+table trail_glyph(heading: Heading) -> Str {
   :down_left     => "\u{2571}"
   :straight_down => "│"
   :down_right    => "\u{2572}"
   :right         => "‾"
 }
 
-// A track fades as it dries.
-fn with_film(behind: Tint, film: Film, shine: Tint) -> Cell {
-  wetness = F64(min(film.volume, 5))
+// A trail fades as it dries.
+fn with_trail(behind: Tint, trail: Trail, shine: Tint) -> Cell {
+  dampness = F64(min(trail.volume, 5))
   Cell {
-    glyph: track_glyph(film.heading),
-    ink: behind.mix(shine, 0.05 + 0.12 * wetness),
-    paper: behind.mix(shine, 0.02 * wetness),
+    glyph: trail_glyph(trail.heading),
+    ink: behind.mix(shine, 0.05 + 0.12 * dampness),
+    paper: behind.mix(shine, 0.02 * dampness),
   }
 }
 

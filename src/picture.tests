@@ -33,7 +33,7 @@ fn expected_glyph(app: App, spot: Spot) -> Str {
   if spot == Spot { ..app.finger, column: app.finger.column - 1 } { return "[" }
   if spot == Spot { ..app.finger, column: app.finger.column + 1 } { return "]" }
 
-  match (drop?.volume, app.glass.films.get(spot)?.heading, app.glass.coating_at(spot)) {
+  match (drop?.volume, app.glass.trails.get(spot)?.heading, app.glass.coating_at(spot)) {
     (some(..12), _, _) => "·"
     (some(12..50), _, _) => "•"
     (some(50..160), _, _) => "●"
@@ -77,7 +77,7 @@ fn is_by_finger(app: App, spot: Spot) -> Bool {
 test "drops and tracks take the color of the light, but the marks and your track keep their own" {
   var app = rainy_app(1)
   (red, blue) = (rgb(255, 0, 0), rgb(0, 0, 255))
-  for spot in app.glass.drops.keys() + app.glass.films.keys() {
+  for spot in app.glass.drops.keys() + app.glass.trails.keys() {
     if is_by_finger(app, spot) { continue }
 
     keeps_its_color = if app.glass.drops.get(spot) is some(drop) {
@@ -115,9 +115,9 @@ test "as the lights pass, beads on the screen turn warm and cool again" {
   expect warm_counts.min() == 0 and warm_counts.any(count => count > 5)
 }
 
-test "a track fades as it dries" {
+test "a trail fades as it dries" {
   inks = [3, 2, 1].map(volume => {
-    with_film(night, Film { volume, heading: :right }, rgb(255, 0, 0)).ink.red
+    with_trail(night, Trail { volume, heading: :right }, rgb(255, 0, 0)).ink.red
   })
 
   expect inks[0] > inks[1] > inks[2] > 0.0
@@ -193,9 +193,9 @@ test "with 256 colors, the faintest water still shows on a smear or a light" {
     if coating is :bare and lighting.shade is none { continue }
 
     behind = with_coating(Cell { glyph: " ", ink: night, paper: lighting.outside }, coating).paper
-    film = with_film(behind, Film { volume: 1, heading: :right }, lighting.water)
+    trail = with_trail(behind, Trail { volume: 1, heading: :right }, lighting.water)
     for water in [
-      film,
+      trail,
       with_drop(behind, 1, lighting.water),
       with_drop(behind, 12, lighting.water),
     ] {
@@ -234,7 +234,7 @@ test "a track is gold from where you picked the drop, even if it slides at once"
   if is_picked { app.bet() }
   app.move_finger(10, 0)
   app.tick()
-  expect app.glass.films.keys() == [at(20, 0)]
+  expect app.glass.trails.keys() == [at(20, 0)]
   expect is_gold(ink_at(app, at(20, 0))) == is_picked
 }
 

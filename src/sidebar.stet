@@ -77,7 +77,7 @@ fn ledger(app: App) {
   glass = app.glass
   var in_drops = 0, in_trails = 0
   for _, drop in glass.drops { in_drops += drop.volume }
-  for _, film in glass.films { in_trails += film.volume }
+  for _, trail in glass.trails { in_trails += trail.volume }
 
   ui.label(spread("fallen", "{glass.ledger.fallen.with_commas()} µl"))
   for (name, volume) in [

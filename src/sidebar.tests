@@ -24,11 +24,11 @@ test "the Water panel adds up, and each row is the water that it names" {
     parts = ["= drops", "+ trails", "+ run off", "+ dried"].map(name => amount(rows, name))
     expect amount(rows, "fallen") == parts.sum()
     expect parts[0] == app.glass.drops.values().sum(drop => drop.volume)
-    expect parts[1] == app.glass.films.values().sum(film => film.volume)
+    expect parts[1] == app.glass.trails.values().sum(trail => trail.volume)
     expect parts[2] == app.finishers.kept.sum(finisher => finisher.drop.volume)
   }
 
-  expect app.glass.films.size > 0 and app.glass.ledger.run_off > 0 and app.glass.ledger.dried > 0
+  expect app.glass.trails.size > 0 and app.glass.ledger.run_off > 0 and app.glass.ledger.dried > 0
 }
 
 test "a runner's rows give its volume, its pull with the wind, and the grip that holds it" {

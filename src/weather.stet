@@ -55,7 +55,7 @@ fn drizzle(edit glass: Glass, edit rng: Rng) {
 // Trails dry faster in the wind.
 fn dry_trails(edit glass: Glass, edit rng: Rng, speed: Speed) {
   chance = drying_chance * (1.0 + (F64(speed) / 80.0).powi(2))
-  for spot in glass.films.keys() {
+  for spot in glass.trails.keys() {
     if rng.chance(chance) { glass.dry(spot) }
   }
 }

@@ -77,7 +77,7 @@ test "every raindrop is in just one tree, and the trees account for all the wate
   audits = trees.map(tree => audit(tree))
   expect audits.sum(each => each.0) == glass.ledger.fallen
   expect audits.sum(each => each.1)
-    == glass.films.values().sum(film => film.volume) + glass.ledger.dried
+    == glass.trails.values().sum(trail => trail.volume) + glass.ledger.dried
   for index, number in audits.flat_map(each => each.2).sorted() { expect number == index + 1 }
 }
 
@@ -125,7 +125,7 @@ test "trails dry, and faster at speed" {
 test "with no new trails, the glass dries completely" {
   var glass = tracked_glass(), rng = random.new(1)
   for _ in 0..300 * ticks_per_second { dry_trails(edit glass, edit rng, 0) }
-  expect glass.films.is_empty() and glass.ledger.dried == 3000
+  expect glass.trails.is_empty() and glass.ledger.dried == 3000
 }
 
 // How many ticks, out of 1,000, move a drop of 150 from the top left of this glass.
@@ -265,7 +265,7 @@ test "drops run just as they would if all the glass out of sight were bare and d
     if is_wet { wet(edit glass, spot) }
     plain.smear(spot, if plain.contains(spot) { coating } else { :bare })
     if is_wet { wet(edit plain, spot) }
-    while not plain.contains(spot) and plain.films.has(spot) { plain.dry(spot) }
+    while not plain.contains(spot) and plain.trails.has(spot) { plain.dry(spot) }
   }
 
   var rng = random.new(seed), plain_rng = copy rng

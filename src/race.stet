@@ -189,6 +189,10 @@ fn distance_squared(from: Spot, to: Spot) -> Int {
 // Your sister's drop is about this many columns away: near enough to watch, but in its own lane.
 const lane_gap = 12
 
+// A row's start is worth more in a race than a little weight, so each row between the two drops
+// counts against her choice as much as this many µl, or this many columns out of her lane.
+const row_penalty = 8
+
 // She plays fair, and looks among these drops for one that's as high and as heavy as yours.
 fn rival_for(favorite: Spot, choices: [Spot], glass: Glass) -> Spot? {
   claim if result is some(spot) {
@@ -199,7 +203,7 @@ fn rival_for(favorite: Spot, choices: [Spot], glass: Glass) -> Spot? {
 
   volume = glass.drops[favorite].volume
   choices.filter(spot => spot != favorite).min_by(spot => {
-    8 * (spot.row - favorite.row).abs()
+    row_penalty * (spot.row - favorite.row).abs()
       + (glass.drops[spot].volume - volume).abs()
       + ((spot.column - favorite.column).abs() - lane_gap).abs()
   })

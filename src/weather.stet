@@ -32,12 +32,16 @@ pub fn tick(edit glass: Glass, edit rng: Rng, speed: Speed) -> List<Drop> {
   finishers
 }
 
+// After this much drizzle the glass is full of beads, and the first few are heavy enough to slide:
+// about five of 290, on a screen of 80 by 24. Much more would open with a flood.
+const head_start_ticks = 26 * ticks_per_second
+
 // Covers the glass in beads, so that nobody has to wait for the first race.
 pub fn head_start(edit glass: Glass, edit rng: Rng) {
   claim marked(glass.drops, :favorite) == marked((old glass).drops, :favorite)
   claim if marks_in_sight(old glass) { marks_in_sight(glass) }
 
-  for _ in 0..26 * ticks_per_second { drizzle(edit glass, edit rng) }
+  for _ in 0..head_start_ticks { drizzle(edit glass, edit rng) }
 }
 
 fn drizzle(edit glass: Glass, edit rng: Rng) {
@@ -83,17 +87,31 @@ fn run_drops(edit glass: Glass, edit rng: Rng, speed: Speed) -> List<Drop> {
   finishers
 }
 
+// These keep a race slow enough to meddle in. The slowest drop goes 1.4 cells a second, and none
+// goes as fast as 14.
+const slowest_pace = 0.07
+const max_extra_pace = 0.6
+
+// A drop has half of the extra pace once the pull beats the grip by this many times the grip. That
+// is a lot, so that even a heavy drop still gains from wax or a wet track.
+const half_pace_excess = 7.0
+
 // The chance that a loose drop moves in a tick. It creeps when the pull barely beats the grip.
 fn pace(pull: Pull, grip: Int) -> F64 {
   excess = F64(pull.strength()) / F64(grip) - 1.0
-  0.07 + 0.6 * excess / (excess + 7.0)
+  slowest_pace + max_extra_pace * excess / (excess + half_pace_excess)
 }
+
+// A heading's weight falls with this power of the grip ahead. It has to be steep for slick glass to
+// outweigh the pull, which favors straight down by 15 to 1 in a parked car. A wet track is about
+// 140 times as likely as dry glass, while dirt alone makes a difference of at most 12 times.
+const grip_power = 6
 
 // A drop follows the pull, but strongly prefers whichever glass ahead grips least. That's what
 // draws it into wet tracks, along wax and around dry soap.
 fn choose_heading(glass: Glass, spot: Spot, pull: Pull, edit rng: Rng) -> Heading {
   weights = Heading.all.map(heading => {
-    alignment(heading, pull) / F64(glass.grip_at(spot.toward(heading))).powi(6)
+    alignment(heading, pull) / F64(glass.grip_at(spot.toward(heading))).powi(grip_power)
   })
 
   Heading.all[rng.weighted(weights) else panic("some heading always follows the pull")]

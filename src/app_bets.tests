@@ -119,11 +119,11 @@ test "hiding your sister's drop calls the bet off, and yours still gets its star
   ride.press("p\t\t\t\t\t\r")
   picked = ride.app.race?.picked else panic("no bet")
   ride.resize(80, 24)
-  expect ride.news() == called_off and ride.says("out of sight")
+  expect ride.headline() == called_off and ride.says("out of sight")
 
   ride.press("p")
   ride.wait_for_finish(:favorite)
-  expect ride.says("You 0, sis 0, tied 0") and ride.news() == called_off
+  expect ride.says("You 0, sis 0, tied 0") and ride.headline() == called_off
   ride.press("t")
   ride.resize(80, 400)
   expect ride.says("★, made of") and ride.says("★ #{picked} ")
@@ -137,14 +137,14 @@ test "growing back doesn't revive a bet, and the next one counts" {
   ride.resize(80, 24)
   ride.resize(120, 30)
   expect Mark.all.map(mark => ride.app.glass.find(mark)) == spots and not spots.has(none)
-  expect ride.news() == called_off
+  expect ride.headline() == called_off
 
   ride.press("p")
   for mark in Mark.all { ride.wait_for_finish(mark) }
-  expect ride.bets_counted() == 0 and ride.news() == called_off
+  expect ride.bets_counted() == 0 and ride.headline() == called_off
 
   ride.press("\t\r")
-  expect ride.news().starts_with("First off the glass wins.")
+  expect ride.headline().starts_with("First off the glass wins.")
   for mark in Mark.all { ride.wait_for_finish(mark) }
   expect ride.bets_counted() == 1
 }
@@ -154,7 +154,7 @@ test "one more row or column of glass calls the bet off, and so does one less" {
   var ride = Ride.new()
   ride.press("\t\r")
   ride.resize(columns, rows)
-  expect ride.news() == called_off
+  expect ride.headline() == called_off
 }
 
 test "a resize that leaves the glass the same size calls off nothing" {
@@ -163,7 +163,7 @@ test "a resize that leaves the glass the same size calls off nothing" {
   for columns in [52, 80, 52] {
     ride.resize(columns, 24)
     expect (ride.app.glass.columns, ride.app.glass.rows) == (50, 20)
-    expect ride.news().starts_with("First off the glass wins.")
+    expect ride.headline().starts_with("First off the glass wins.")
   }
 
   ride.wait_for_finish(:favorite)
@@ -177,7 +177,7 @@ test "a resize behind the help card or the trees calls the bet off too" {
   ride.resize(80, 20)
   ride.press(escape)
   ride.wait(tick)
-  expect ride.news() == called_off
+  expect ride.headline() == called_off
 }
 
 test "a bet takes the nearest drop that clings in the top seven of twenty rows" {
@@ -195,10 +195,10 @@ test "if there's no drop for one of you, the screen says so, and no sweet or mar
   lay(edit ride.app, [(other.column, other.row, 5)])
   if other.row == 7 { ride.app.glass.catch_rain(at(30, 2), 400) }
   ride.app.glass.pick(:rival, other)
-  (glass, news) = (copy ride.app.glass, ride.news())
+  (glass, headline) = (copy ride.app.glass, ride.headline())
   ride.press("\r")
   expect ride.says(words) and ride.sweets() == [10, 10, 0] and ride.dabs() == [5, 5]
-  expect ride.app.glass == glass and ride.app.race is none and ride.news() == news
+  expect ride.app.glass == glass and ride.app.race is none and ride.headline() == headline
 }
 
 test "in a match, neither drop is sliding when the stakes go in" {

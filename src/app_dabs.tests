@@ -27,7 +27,7 @@ test "each dab that changes a cell costs one of five, and moving smears nothing"
   ride.press(each("s", "w", "e"))
   expect ride.says("No dabs left.") and ride.app.glass == glass and ride.dabs() == [0, 5]
   ride.press("\t\r")
-  expect ride.news() == "First off the glass wins the pot." and not ride.says("s soap")
+  expect ride.headline() == "First off the glass wins the pot." and not ride.says("s soap")
 }
 
 test "a dab in a corner covers what's in sight, and one on no glass at all is free" {
@@ -65,12 +65,12 @@ test "your sister waxes her drop when yours is two rows ahead, once in each race
   ride.bet()
   ride.put(:favorite, 4)
   ride.wait(200ms)
-  expect ride.app.glass.coatings.is_empty() and ride.dabs() == [5, 5] and ride.news() != waxed
+  expect ride.app.glass.coatings.is_empty() and ride.dabs() == [5, 5] and ride.headline() != waxed
 
   ride.put(:favorite, 5)
   ride.wait(50ms)
   expect is_patch(ride.app.glass, at(22, 3), :wax) and ride.app.glass.coatings.size == 11
-  expect ride.dabs() == [5, 4] and ride.news() == waxed
+  expect ride.dabs() == [5, 4] and ride.headline() == waxed
 
   for (mark, row) in [(Mark.rival, 8), (:favorite, 12)] {
     ride.put(mark, row)
@@ -80,7 +80,7 @@ test "your sister waxes her drop when yours is two rows ahead, once in each race
 
   ride.run_off(:favorite)
   ride.bet(24)
-  expect ride.news() != waxed
+  expect ride.headline() != waxed
   ride.run_off(:favorite)
   expect ride.app.glass.coatings.size == 22 and ride.dabs() == [5, 3]
 }
@@ -94,7 +94,7 @@ test "she cheats in the very tick that your drop slides two rows below hers" {
     ride.wait(50ms)
   }
 
-  expect is_patch(ride.app.glass, ride.spot(:rival), :wax) and ride.news() == waxed
+  expect is_patch(ride.app.glass, ride.spot(:rival), :wax) and ride.headline() == waxed
 }
 
 test "her dab is news for three seconds of the ride, whatever keys are refused" {
@@ -109,12 +109,12 @@ test "her dab is news for three seconds of the ride, whatever keys are refused" 
   ride.wait(2s)
   ride.press("p\r")
   ride.wait(5s)
-  expect ride.news() == waxed and ride.says("A bet's a bet.")
+  expect ride.headline() == waxed and ride.says("A bet's a bet.")
   ride.press("p")
   ride.wait(1s)
-  expect ride.news() == waxed
+  expect ride.headline() == waxed
   ride.wait(50ms)
-  expect ride.news().starts_with("First off the glass wins the pot.")
+  expect ride.headline().starts_with("First off the glass wins the pot.")
 }
 
 test "a result or a resize replaces the news of her dab at once" {
@@ -122,12 +122,12 @@ test "a result or a resize replaces the news of her dab at once" {
   ride.bet()
   ride.put(:favorite, 18)
   ride.wait(50ms)
-  expect ride.news() == waxed
+  expect ride.headline() == waxed
 
   is_resized = each(false, true)
   if is_resized { ride.resize(80, 25) } else { ride.run_off(:favorite) }
   expect ride.app.game?.news_ticks != 0
-  expect ride.news().starts_with(if is_resized { "Resized" } else { "Your drop won!" })
+  expect ride.headline().starts_with(if is_resized { "Resized" } else { "Your drop won!" })
 }
 
 test "if her patch is all wax already, her try is free and unannounced, and she has no other" {
@@ -137,7 +137,7 @@ test "if her patch is all wax already, her try is free and unannounced, and she 
   ride.press("w")
   ride.put(:favorite, 5)
   ride.wait(50ms)
-  expect ride.dabs() == [4, 5] and ride.news() != waxed
+  expect ride.dabs() == [4, 5] and ride.headline() != waxed
 
   ride.press("e")
   ride.wait(200ms)
@@ -150,7 +150,7 @@ test "she has five dabs for the whole match" {
     ride.bet(5 * count)
     ride.put(:favorite, 18)
     ride.wait(50ms)
-    expect (ride.news() == waxed) == (count <= 5) and ride.dabs() == [5, 5 - min(count, 5)]
+    expect (ride.headline() == waxed) == (count <= 5) and ride.dabs() == [5, 5 - min(count, 5)]
     expect ride.patch_size(:wax) == 11 * min(count, 5)
     ride.run_off(:favorite)
   }

@@ -51,13 +51,13 @@ test "a bet moves the stakes to the pot, can't be taken back, and pays its winne
   expect ride.sweets() == [13, 7, 0] and ride.says("enter bet") and not ride.says("A bet's a bet.")
   ride.run_off(:rival)
   expect ride.sweets() == [13, 7, 0]
-  expect ride.news() == "Your drop won! You take the pot of 6. Tab finds another."
+  expect ride.headline() == "Your drop won! You take the pot of 6. Tab finds another."
 
   ride.bet()
   expect ride.sweets() == [12, 6, 2]
   ride.run_off(:rival)
   expect ride.sweets() == [12, 8, 0] and ride.says("You 1, sis 1, tied 0")
-  expect ride.news() == "Your sister's drop won. She takes the pot of 2. Tab finds another."
+  expect ride.headline() == "Your sister's drop won. She takes the pot of 2. Tab finds another."
 }
 
 test "a short stake is matched, a tie leaves the pot, and all 20 sweets end the match" {
@@ -69,7 +69,7 @@ test "a short stake is matched, a tie leaves the pot, and all 20 sweets end the 
   expect ride.sweets() == [16, 0, 4]
   ride.run_off(:favorite)
   expect ride.sweets() == [16, 0, 4] and ride.app.game?.phase == :playing
-  expect ride.news().starts_with("A dead heat! The pot of 4 stays for the next race.")
+  expect ride.headline().starts_with("A dead heat! The pot of 4 stays for the next race.")
   ride.bet()
   expect ride.sweets() == [16, 0, 4] and ride.app.has_bet_on()
 
@@ -85,7 +85,7 @@ test "a short stake is matched, a tie leaves the pot, and all 20 sweets end the 
   ride.wait(2s)
   expect ride.sweets() == [20, 0, 0] and ride.app.glass == glass
   expect ride.says("You won the match!") and ride.says("Races: 4 won, 0 lost, 1 tied")
-  expect ride.news() == "Your drop won! You take the pot of 4."
+  expect ride.headline() == "Your drop won! You take the pot of 4."
 
   ride.press("m")
   expect ride.sweets() == [10, 10, 0] and ride.stake() == 1 and ride.dabs() == [5, 5]
@@ -98,12 +98,12 @@ test "with all 20 sweets in the pot, one race takes the match" {
   for pot in [6, 12, 18, 20] {
     ride.bet(touching)
     ride.run_off(:favorite)
-    expect ride.news().starts_with("A dead heat! The pot of {pot} stays for the next race.")
+    expect ride.headline().starts_with("A dead heat! The pot of {pot} stays for the next race.")
   }
 
   expect ride.sweets() == [0, 0, 20]
   ride.race("3", :rival)
-  expect ride.news() == "Your sister's drop won. She takes the pot of 20."
+  expect ride.headline() == "Your sister's drop won. She takes the pot of 20."
   expect ride.says("Races: 0 won, 1 lost, 4 tied")
 }
 
@@ -119,9 +119,9 @@ test "the race waits behind the question, and giving up scores nothing" {
 
   ride.press("my")
   expect ride.says("Your sister won the match.") and ride.says("Races: 0 won, 0 lost, 0 tied")
-  expect ride.sweets() == [7, 7, 6] and ride.news() == "You gave up, so nobody takes the pot."
+  expect ride.sweets() == [7, 7, 6] and ride.headline() == "You gave up, so nobody takes the pot."
   ride.press(escape)
-  expect ride.news().starts_with("Back to free play.")
+  expect ride.headline().starts_with("Back to free play.")
   for mark in Mark.all { ride.wait_for_finish(mark) }
   expect ride.says("You 0, sis 0, tied 0")
 
@@ -142,7 +142,7 @@ test "a resize leaves the pot for the next race, and gives no dab back" {
 
   ride.resize(80, 25)
   ride.run_off(:favorite)
-  expect ride.news().starts_with("Resized, so the bet is off. The pot of 4 stays.")
+  expect ride.headline().starts_with("Resized, so the bet is off. The pot of 4 stays.")
   expect ride.sweets() == [8, 8, 4] and ride.dabs() == [4, 5] and ride.says("You 0, sis 0, tied 0")
 
   ride.press("\t\r")

@@ -8,9 +8,9 @@ import ./sidebar
 test "giving up before any bet says nothing of a pot, and free play then starts afresh" {
   var ride = Ride.new()
   ride.press("pmmy")
-  expect ride.sweets() == [10, 10, 0] and ride.news() == "You gave up."
+  expect ride.sweets() == [10, 10, 0] and ride.headline() == "You gave up."
   ride.press(escape)
-  expect ride.news()
+  expect ride.headline()
     == "The arrows move your finger. Tab finds a likely drop, and Enter bets on it."
 }
 
@@ -21,7 +21,7 @@ test "a match says when the two drops have merged, and the pot waits for their f
   put_finger(edit ride.app, at(10, 3))
   ride.press("\r")
   rain_on(edit ride.app, at(10, 3), 200)
-  expect ride.news() == "The two drops have merged!" and ride.sweets() == [9, 9, 2]
+  expect ride.headline() == "The two drops have merged!" and ride.sweets() == [9, 9, 2]
 
   rows = ride.screen().lines()
   expect rows[1].contains("★ Yours #3 ") and rows[1].contains(" 202 µl")
@@ -33,7 +33,7 @@ test "a match says nothing of a bet from before it" {
   ride.press("\t\r")
   if each(true, false) { ride.resize(80, 25) } else { ride.wait_for_finish(:favorite) }
   ride.press("m")
-  expect ride.news().starts_with("Tab finds a drop")
+  expect ride.headline().starts_with("Tab finds a drop")
 }
 
 test "a win and its line outlast a resize" {
@@ -41,7 +41,7 @@ test "a win and its line outlast a resize" {
   ride.press("\t\r")
   ride.wait_for_finish(:favorite)
   ride.resize(90, 20)
-  expect ride.says("You 1, sis 0, tied 0") and ride.news().starts_with("Your drop won!")
+  expect ride.says("You 1, sis 0, tied 0") and ride.headline().starts_with("Your drop won!")
 }
 
 table news(is_yours_off: Bool, is_hers_off: Bool) -> Str {

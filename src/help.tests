@@ -143,7 +143,7 @@ test "the ride waits behind the help card, and the bet is still on after it" {
   ride.press(escape)
   ride.wait(tick)
   expect ride.app.glass.ledger.fallen > glass.ledger.fallen
-  expect ride.news().starts_with("First off the glass wins.")
+  expect ride.headline().starts_with("First off the glass wins.")
 }
 
 test "closing the help card leaves a paused ride paused" {

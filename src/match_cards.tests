@@ -8,7 +8,7 @@ test "a resize behind the question calls the bet off, and leaves the question an
   ride.press("m3\t\rm")
   ride.resize(80, 25)
   expect ride.says("Do you give up?")
-  expect ride.news().starts_with("Resized, so the bet is off. The pot of 6 stays.")
+  expect ride.headline().starts_with("Resized, so the bet is off. The pot of 6 stays.")
   ride.press("{escape}\t\r")
   expect ride.sweets() == [4, 4, 12]
 }
@@ -48,7 +48,7 @@ test "your sister can win, and the card counts only that match's races" {
   for _ in 0..4 { ride.race("3", :rival) }
   expect ride.sweets() == [0, 20, 0] and ride.app.score == Score { won: 1, lost: 4 }
   expect ride.says("Your sister won the match.") and ride.says("Races: 0 won, 4 lost, 0 tied")
-  expect ride.news() == "Your sister's drop won. She takes the pot of 2."
+  expect ride.headline() == "Your sister's drop won. She takes the pot of 2."
 }
 
 test "winning heaps the card with all 20 sweets, which twinkle, and losing gets none" {
@@ -58,7 +58,7 @@ test "winning heaps the card with all 20 sweets, which twinkle, and losing gets 
   (screen, colors) = (ride.screen(), ride.frame().runs())
   expect screen.count("▸●◂") == if winner is :favorite { 20 } else { 0 }
   expect ride.says("m plays again, and Esc is free play.") and ride.says("Races: ")
-  expect ride.news().ends_with(" the pot of 2.") and ride.sweets().sorted() == [0, 0, 20]
+  expect ride.headline().ends_with(" the pot of 2.") and ride.sweets().sorted() == [0, 0, 20]
 
   ride.wait(200ms)
   expect ride.screen() == screen and (ride.frame().runs() != colors) == (winner is :favorite)

@@ -14,7 +14,7 @@ fn Ride.notice(edit self) -> Text {
 test "each key's notice replaces the last, and leaves the line under the window alone" {
   var ride = Ride.new()
   ride.press("pm3\t\r")
-  news = ride.news()
+  headline = ride.headline()
   for (key, words) in [
     ("t", no_trees),
     ("u", no_stroke),
@@ -23,7 +23,7 @@ test "each key's notice replaces the last, and leaves the line under the window 
     ("l", ""),
   ] {
     ride.press(key)
-    expect ride.notice() == words and ride.news() == news
+    expect ride.notice() == words and ride.headline() == headline
   }
 }
 
@@ -33,7 +33,7 @@ test "that a bet's a bet goes when a resize calls it off, with no key" {
   expect ride.notice() == bet_is_on
   ride.resize(80, 25)
   expect ride.notice() == ""
-  expect ride.news() == "Resized, so the bet is off. The pot of 6 stays. Tab finds another."
+  expect ride.headline() == "Resized, so the bet is off. The pot of 6 stays. Tab finds another."
 }
 
 test "that there's nothing to take back outlasts a resize" {
@@ -66,7 +66,7 @@ test "t's notice leaves the bet's line and the first keys, and goes when a drop 
   ride.resize(80, 25)
   ride.press("t")
   while ride.app.finishers.kept.is_empty() {
-    expect ride.says("{no_trees}  ? all keys  q quit") and ride.news() == called_off
+    expect ride.says("{no_trees}  ? all keys  q quit") and ride.headline() == called_off
     ride.wait(tick)
   }
 

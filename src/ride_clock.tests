@@ -20,6 +20,6 @@ test "a tick that's due with a resize doesn't see a half-finished layout" {
   for columns in [52, 80] {
     ride.session.resize((columns, 24))
     ride.wait(2 * tick)
-    expect ride.news().starts_with("First off the glass wins.")
+    expect ride.headline().starts_with("First off the glass wins.")
   }
 }

@@ -48,7 +48,7 @@ pub fn Ride.resize(edit self, columns: Int, rows: Int) {
 }
 
 // The line under the window.
-pub fn Ride.news(edit self) -> Text { @screen().lines().reversed()[1] }
+pub fn Ride.headline(edit self) -> Text { @screen().lines().reversed()[1] }
 
 // The line under that, with the dabs, any notice and the list of keys.
 pub fn Ride.last_line(edit self) -> Text { @screen().lines().reversed()[0] }

@@ -24,8 +24,8 @@
 ### Water
 - Of two drops that touch and are the same size, the one that was lying there keeps its place and
   its number.
-- A drop on a fully wet track loses nothing. A drop always keeps its last unit, and never takes
-  water back from a trail.
+- A trail only tops the glass up, so a drop on a fully wet track loses nothing. A drop always keeps
+  its last unit, and never takes water back from a trail.
 - Trails dry, and faster at speed. Drops, wax and soap never wear away.
 - A drop that slides off any edge of the glass is a finisher.
 
@@ -36,8 +36,8 @@
 - An undecided bet is called off by a new bet in free play, by any change in the glass's size, even
   while paused, and by starting or giving up a match. It's off for good, and scores nothing. Until
   the next bet, both drops keep their marks, and yours still gets its starred tree.
-- When a resize calls off a bet, the line under the window says so until the next bet. It leaves the
-  line of a decided bet alone.
+- When a resize calls off a bet, the line under the window says so until the next bet. A decided bet
+  keeps its result and its line.
 - Your drop's track is gold from where you picked it, until your next bet.
 - The latest 500 finishers' trees are kept, and your last favorite's is always among them.
 - Scores and matches aren't saved.
@@ -49,7 +49,8 @@
   there's nothing to take back.
 - When a bet, a dab, `u` or `t` is refused, a notice beside the list of keys says why, until the
   next key. `A bet's a bet.` also goes when the race ends, and `No drop has finished yet.` goes when
-  one finishes. `u` says `Nothing to take back.` if there's no stroke, or in a match.
+  one finishes. `u` says `Nothing to take back.` if there's no stroke, and also in a match, where it
+  uses up no dab or stroke.
 
 ### The screen
 - The glass is as large as the screen allows, and no key changes its size. It takes the screen's
@@ -71,7 +72,8 @@
   started from the last card too.
 - Each match starts at a stake of 1. If one of you has no sweets left, a bet puts in none.
 - A bet is refused while a race is undecided, if no drop clings in the top third, or if no other
-  drop in sight clings for your sister. Hers may be at any height.
+  drop in sight clings for your sister. Hers may be at any height. A refused bet moves no sweet or
+  mark.
 - Nobody takes the pot of a match that's given up.
 - A match's races count on the sidebar's score too. The last card counts just that match's races,
   and none that was called off.

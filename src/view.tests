@@ -7,6 +7,29 @@ test "a seed repeats its rain" {
   expect first.screen() == again.screen() and first.screen() != other.screen()
 }
 
+test "the first race in README.md goes as it says, however soon you pause" {
+  set_time_limit(120s)
+  var ride = Ride.new(seed: 7)
+  ride.wait(each(0s, 1s, 5s, 20s))
+  ride.press("p")
+  expect ride.says("40 km/h ─ Paused (p to go on)")
+  ride.press("\t\r")
+  racing = "First off the glass wins. Wax speeds a drop up, and soap holds it back."
+  expect ride.says("[★]") and ride.screen().count("◆") == 2 and ride.headline() == racing
+
+  ride.press("p")
+  while ride.app.has_bet_on() { ride.wait(tick) }
+  results = [
+    ("Your drop won! t shows its tree, and Tab finds another.", "You 1, sis 0, tied 0"),
+    ("Your sister's drop got there first. Tab finds another.", "You 0, sis 1, tied 0"),
+    ("A dead heat! t shows the tree, and Tab finds another.", "You 0, sis 0, tied 1"),
+  ]
+  (line, top) = (ride.headline(), ride.screen().lines()[0])
+  expect results.any(((words, score)) => line == words and top.contains(score))
+  ride.press("t")
+  expect ride.says(", made of ")
+}
+
 test "the glass follows the screen's size, and a squeeze loses no drop" {
   var ride = Ride.new()
   ride.press("p" + "HK".repeat(8))  // In the corner, the squeeze doesn't move the finger.

@@ -10,12 +10,7 @@ fn keep_trees(edit finishers: Finishers, take drops: List<Drop>, picked: Int?) {
   claim finishers.water.volume
     == (old finishers).water.volume + (old drops).sum(each => each.volume)
 
-  for index, drop in take drops {
-    invariant finishers.water.volume
-      == (old finishers).water.volume + (old drops)[..index].sum(each => each.volume)
-
-    finishers.add(drop, picked)
-  }
+  for drop in take drops { finishers.add(drop, picked) }
 }
 
 // Your favorite's tree is on show from its finish until your next bet, and otherwise the latest.
